@@ -1,0 +1,275 @@
+// The moss's idea of who is who. It sorts the faces that it sees into figures, each of which it
+// believes to be one person. This file knows nothing of the family, so it can't peek at the truth.
+import ./face { Look, difference, resembles }
+
+// Figures are numbered in the order that the moss met them.
+pub type Figure = Int
+
+// One face, seen at one waking.
+pub data Sighting {
+  year: Int,
+  look: Look,
+  figure: Figure,
+  // A figure is named after its first sighting, which therefore can't be a mistake.
+  is_first: Bool,
+  corrections: List<Correction> = [],
+}
+
+// Until `year`, the moss had taken a sighting for the figure `from`.
+pub data Correction { year: Int, from: Figure, to: Figure }
+
+pub type Memory { pub readonly sightings: List<Sighting>, pub readonly figure_count: Int }
+  claim @figure_count >= 0
+  claim every sighting in @sightings { 0 <= sighting.figure < @figure_count }
+  // The moss never believes that someone stood beside themselves.
+  claim nobody_is_doubled(@sightings)
+
+spec fn nobody_is_doubled(sightings: [Sighting]) -> Bool {
+  every i, a in sightings {
+    every j, b in sightings { i == j or a.year != b.year or a.figure != b.figure }
+  }
+}
+
+pub fn Memory.new() -> Memory { Memory { sightings: [], figure_count: 0 } }
+
+// The sightings of one waking, in the order that its faces were given.
+pub fn Memory.seen_in(self, year: Int) -> List<Sighting> { @sightings.filter(s => s.year == year) }
+
+pub fn Memory.seen_as(self, figure: Figure) -> List<Sighting> {
+  @sightings.filter(s => s.figure == figure)
+}
+
+pub fn Memory.first_sighting(self, figure: Figure) -> Sighting {
+  @sightings.first_where(s => s.is_first and s.figure == figure) else panic("no such figure")
+}
+
+// Whether this face resembles any that the moss has put down to this figure.
+pub fn Memory.is_reminded(self, face: Look, figure: Figure) -> Bool {
+  @sightings.any(s => s.figure == figure and resembles(s.look, face))
+}
+
+// Takes in the faces of one waking.
+pub fn Memory.observe(edit self, year: Int, faces: [Look]) {
+  proved require every sighting in @sightings { sighting.year < year }
+
+  spec earlier = (old @sightings).size
+  claim @sightings.size == earlier + faces.size
+  claim every i, face in faces {
+    @sightings[earlier + i].look == face and @sightings[earlier + i].year == year
+  }
+
+  // A face is taken for someone known only if it resembles them.
+  claim every i, face in faces {
+    figure = @sightings[earlier + i].figure
+    figure >= old @figure_count or (old self).is_reminded(face, figure)
+  }
+
+  // A face is new only if everyone whom it resembles is accounted for by another face in the room.
+  claim every i, face in faces {
+    every known in 0..old @figure_count {
+      if @sightings[earlier + i].figure >= old @figure_count
+          and (old self).is_reminded(face, known) {
+        any j in 0..faces.size { @sightings[earlier + j].figure == known }
+      }
+    }
+  }
+
+  // Nothing that was seen is forgotten, and a guess stands until there's evidence against it.
+  claim every i, before in old @sightings {
+    is_fair(before, @sightings[i], faces, @sightings[earlier..].map(s => s.figure))
+  }
+
+  (figures, count) = @recognize(faces)
+  var sightings = reconsidered(@sightings, year, faces, figures)
+  for i, look in faces {
+    sightings.push(Sighting {
+      year,
+      look,
+      figure: figures[i],
+      is_first: figures[i] >= @figure_count,
+    })
+  }
+
+  @sightings = sightings
+  @figure_count = count
+}
+
+// An old sighting stays as it was, unless two of these faces are evidence for its new figure.
+spec fn is_fair(before: Sighting, after: Sighting, faces: [Look], figures: [Figure]) -> Bool {
+  after.year == before.year
+    and after.look == before.look
+    and (after.figure == before.figure or any a, supposed in faces {
+      any b, rival in faces {
+        figures[a] == before.figure
+          and figures[b] == after.figure
+          and is_evidence(before.look, supposed, rival)
+      }
+    })
+}
+
+// Evidence is two people side by side: the one whom a remembered face was taken for, and a rival
+// who looks more like it.
+fn is_evidence(remembered: Look, supposed: Look, rival: Look) -> Bool {
+  claim if result { supposed != rival and resembles(remembered, rival) }
+
+  resembles(remembered, rival) and difference(remembered, rival) < difference(remembered, supposed)
+}
+
+// Gives each face a figure, settling the surest matches first, and returns the new number of
+// figures.
+fn Memory.recognize(self, faces: [Look]) -> (List<Figure>, Int) {
+  spec chosen = result.0
+  claim chosen.size == faces.size and result.1 >= @figure_count and are_distinct(chosen)
+  claim every i, figure in chosen {
+    0 <= figure < result.1 and (figure >= @figure_count or @is_reminded(faces[i], figure))
+  }
+
+  claim every i, figure in chosen {
+    figure < @figure_count or @are_lookalikes_taken(faces[i], chosen)
+  }
+
+  var figures = List.filled(faces.size, unknown)
+  loop {
+    invariant figures.size == faces.size and are_distinct(figures)
+    invariant every i, figure in figures {
+      figure == unknown or (0 <= figure < @figure_count and @is_reminded(faces[i], figure))
+    }
+
+    (face, figure) = @surest_match(faces, figures) else break
+    figures[face] = figure
+  }
+
+  spec matched = figures
+  var count = @figure_count
+  for face in 0..faces.size {
+    invariant figures.size == faces.size and are_distinct(figures) and count >= @figure_count
+    invariant every i, figure in figures {
+      if i < face and matched[i] == unknown {
+        @figure_count <= figure < count
+      } else {
+        figure == matched[i]
+      }
+    }
+
+    if figures[face] == unknown {
+      figures[face] = count
+      count += 1
+    }
+  }
+
+  (figures, count)
+}
+
+const unknown = -1
+
+spec fn are_distinct(figures: [Figure]) -> Bool {
+  every i, a in figures {
+    every j, b in figures { i == j or a == unknown or a != b }
+  }
+}
+
+spec fn Memory.are_lookalikes_taken(self, face: Look, figures: [Figure]) -> Bool {
+  every known in 0..@figure_count { figures.has(known) or not @is_reminded(face, known) }
+}
+
+// The closest pairing of a face that's still unknown with a figure that's still free.
+fn Memory.surest_match(self, faces: [Look], figures: [Figure]) -> (Int, Figure)? {
+  proved require figures.size == faces.size
+  claim if result is some((face, figure)) { @can_match(faces, figures, face, figure) }
+  claim if result is none {
+    every i, look in faces {
+      figures[i] != unknown or @are_lookalikes_taken(look, figures)
+    }
+  }
+
+  var best: (Int, Figure)? = none, least_doubt = 0
+  for face, look in faces {
+    invariant if best is some((i, known)) { @can_match(faces, figures, i, known) }
+    invariant if best is none {
+      every i in 0..face {
+        figures[i] != unknown or @are_lookalikes_taken(faces[i], figures)
+      }
+    }
+
+    for figure in 0..@figure_count {
+      invariant if best is some((i, known)) { @can_match(faces, figures, i, known) }
+      invariant if best is none {
+        (every i in 0..face {
+          figures[i] != unknown or @are_lookalikes_taken(faces[i], figures)
+        }) and every known in 0..figure { not @can_match(faces, figures, face, known) }
+      }
+
+      if not @can_match(faces, figures, face, figure) { continue }
+      doubt = @doubt(look, figure)
+      if best is none or doubt < least_doubt {
+        best = (face, figure)
+        least_doubt = doubt
+      }
+    }
+  }
+
+  best
+}
+
+fn Memory.can_match(self, faces: [Look], figures: [Figure], face: Int, figure: Figure) -> Bool {
+  0 <= face < faces.size
+    and figures[face] == unknown
+    and 0 <= figure < @figure_count
+    and not figures.has(figure)
+    and @is_reminded(faces[face], figure)
+}
+
+// A first impression counts as much as the best likeness since, so when a mother comes back beside
+// the daughter who was taken for her, it's the mother who keeps the name.
+fn Memory.doubt(self, face: Look, figure: Figure) -> Int {
+  first = difference(face, @first_sighting(figure).look)
+  nearest = @seen_as(figure).map(s => difference(face, s.look)).min() else first
+  first + nearest
+}
+
+// Goes back over the old sightings in the light of the faces that are now in the room.
+fn reconsidered(before: [Sighting], year: Int, faces: [Look], figures: [Figure]) -> List<Sighting> {
+  proved require nobody_is_doubled(before) and figures.size == faces.size
+  claim nobody_is_doubled(result) and result.size == before.size
+  claim every i, after in result { is_fair(before[i], after, faces, figures) }
+
+  var sightings = copy before
+  for at, sighting in before {
+    invariant nobody_is_doubled(sightings) and sightings.size == before.size
+    invariant every i, after in sightings {
+      if i < at { is_fair(before[i], after, faces, figures) } else { after == before[i] }
+    }
+
+    rival = better_guess(sightings, sighting, faces, figures) else continue
+    sightings[at].figure = figures[rival]
+    sightings[at].corrections.push(Correction { year, from: sighting.figure, to: figures[rival] })
+  }
+
+  sightings
+}
+
+// Finds the face in the room that an old sighting looks most like, if the guess should change.
+fn better_guess(all: [Sighting], sighting: Sighting, faces: [Look], figures: [Figure]) -> Int? {
+  proved require figures.size == faces.size
+  claim if result is some(rival) {
+    0 <= rival < faces.size
+      and not was_seen(all, figures[rival], sighting.year)
+      and any a, face in faces {
+        figures[a] == sighting.figure and is_evidence(sighting.look, face, faces[rival])
+      }
+  }
+
+  if sighting.is_first { return none }
+  supposed = faces[try figures.find(sighting.figure)]
+  List
+    .filled_by(faces.size, i => i)
+    .filter(
+      i => is_evidence(sighting.look, supposed, faces[i])
+        and not was_seen(all, figures[i], sighting.year)
+    )
+    .min_by(i => difference(sighting.look, faces[i]))
+}
+
+fn was_seen(all: [Sighting], figure: Figure, year: Int) -> Bool {
+  all.any(sighting => sighting.year == year and sighting.figure == figure)
+}

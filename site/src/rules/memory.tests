@@ -1,0 +1,60 @@
+import ./samples { aged, daughter, mother, stranger }
+
+// Wakes once every ten years from 1950, and sees these faces.
+fn after(wakings: [List<Look>]) -> Memory {
+  var memory = Memory()
+  for i, faces in wakings { memory.observe(1950 + 10 * i, faces) }
+  memory
+}
+
+fn guesses(memory: Memory) -> List<Figure> { memory.sightings.map(s => s.figure) }
+
+test "someone is known again when old, and a stranger is someone new" {
+  memory = after([[mother], [stranger], [aged(mother, :old)]])
+  expect guesses(memory) == [0, 1, 0]
+  expect memory.figure_count == 2
+  expect memory.sightings.map(s => s.is_first) == [true, true, false]
+}
+
+test "a grown daughter is taken for her mother, though the moss knew her as a child" {
+  expect guesses(after([[mother, aged(daughter, :child)], [daughter]])) == [0, 1, 0]
+}
+
+test "the mistake is kept while they're only seen apart" {
+  memory = after([[mother], [daughter], [aged(mother, :old)], [daughter, stranger]])
+  expect guesses(memory) == [0, 0, 0, 0, 1]
+  expect memory.sightings.all(s => s.corrections.is_empty())
+}
+
+test "seeing them together corrects it, and the mother keeps her name" {
+  for pair in [[daughter, aged(mother, :old)], [aged(mother, :old), daughter]] {
+    memory = after([[mother], [daughter], copy pair[..]])
+    expect memory.seen_as(0).map(s => s.look) == [mother, aged(mother, :old)]
+    expect memory.seen_as(1).map(s => s.look) == [daughter, daughter]
+    expect memory.sightings[1].corrections == [Correction { year: 1970, from: 0, to: 1 }]
+  }
+}
+
+test "beside her mother, a daughter is known for the child that she was" {
+  memory = after([[mother, aged(daughter, :child)], [daughter], [daughter, aged(mother, :old)]])
+  expect guesses(memory) == [0, 1, 1, 1, 0]
+}
+
+test "of two figures that a face resembles, the closer wins" {
+  expect guesses(after([[mother, daughter], [daughter], [mother]])) == [0, 1, 1, 0]
+}
+
+test "twins are two people, and an empty room changes nothing" {
+  expect guesses(after([[mother, mother], [], [mother, mother, mother]])) == [0, 1, 0, 1, 2]
+}
+
+type Room = List<(Bool, face.Age)> where it.size <= 5
+type Wakings = List<Room> where it.size <= 12
+
+test "every figure keeps exactly one first sighting" (wakings: Wakings) {
+  looks = wakings.map(
+    w => w.map(((is_mother, age)) => aged(if is_mother { mother } else { daughter }, age))
+  )
+  memory = after(looks)
+  for figure in 0..memory.figure_count { expect memory.seen_as(figure).count(s => s.is_first) == 1 }
+}
