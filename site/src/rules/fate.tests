@@ -1,0 +1,98 @@
+// Lives out whole houses, and audits each chronicle as a registrar would, without asking the
+// family's own methods who is where.
+
+// Bit n of `greens` says whether the moss is green at the nth decision.
+fn lived(house: Int, greens: u16) -> Family {
+  var family = Family(), decisions = 0
+  while not family.is_finished() {
+    var entry = next_entry(house, family)
+    if entry.mind() is not none {
+      if (greens >> (decisions % 16)) & 1 == 1 { entry = entry.with_green_moss() }
+      decisions += 1
+    }
+
+    family.record(entry)
+  }
+
+  family
+}
+
+fn audit_comings_and_goings(family: Family) {
+  var home = Set<Id>(), dead = Set<Id>(), count = 0
+  for entry in family.chronicle {
+    for _ in entry.newcomers {
+      home.add(count)
+      count += 1
+    }
+
+    if entry.event == :homecoming { expect home.add(entry.cast[0]) }
+    for i, id in entry.cast {
+      expect not dead.has(id)
+      expect home.has(id) != (i == 0 and entry.event is :visit(_))
+    }
+
+    expect Set.of(entry.cast).size == entry.cast.size <= casting.largest_cast
+    has_left = entry.event is :parting | :quarrel
+      or entry.answer_to(:scholarship) == true
+      or entry.answer_to(:voyage) == false
+    if has_left { home.swap_remove(entry.cast[0]) }
+    if entry.event is :death(id) {
+      expect dead.add(id)
+      home.swap_remove(id)
+    }
+
+    expect home.any(id => entry.year - family.people[id].born >= 18)
+  }
+}
+
+fn audit_ages(family: Family) {
+  for id, person in family.people {
+    if person.mother is some(mother) { expect 20 <= person.born - family.people[mother].born <= 42 }
+    end = family.year_of(:death(id)) else last_year
+    expect end - person.born <= person.lifespan + 3
+  }
+
+  for entry in family.chronicle {
+    if entry.cast.first() is some(lead) { expect entry.year - family.people[lead].born >= 18 }
+  }
+}
+
+fn audit_splashes(family: Family) {
+  for i in 0..78 {
+    expect family.chronicle[i..i + 3].any(entry => entry.has_splash)
+  }
+
+  expect family.chronicle.all(entry => not entry.has_splash or not entry.cast.is_empty())
+}
+
+test "every house's chronicle hangs together, however it's nudged" (house: u16, greens: u16) {
+  family = lived(house, greens)
+  expect family.chronicle.size == 80
+  expect family.entry(1946).event == :arrival and family.entry(2025).event is :last_day(_)
+  expect family.line().size >= 3
+  expect Set.of(family.people.map(person => person.name)).size == family.people.size
+  audit_comings_and_goings(family)
+  audit_ages(family)
+  audit_splashes(family)
+}
+
+test "decisions have their consequences" (house: u16, greens: u16) {
+  family = lived(house, greens)
+  for entry in family.chronicle {
+    if entry.year > 2017 { break }
+    soon = family.chronicle.filter(later => entry.year < later.year <= entry.year + 4)
+    if entry.answer_to(:proposal) is some(is_yes) {
+      expect soon.any(later => later.event == :wedding) == is_yes
+    }
+
+    if entry.answer_to(:cough) is some(saw_doctor) {
+      died = family.year_of(:death(entry.cast[0])) else 9999
+      expect (died > entry.year + 6) == saw_doctor
+    }
+  }
+
+  is_kept = family.decisions(:house).map(entry => entry.answer_to(:house)) == [true]
+  expect family.entry(2025).event == :last_day(not is_kept)
+  was_posted = family.chronicle.any(entry => entry.answer_to(:letter) == true)
+  expect was_posted or family.year_of(:homecoming) is none
+}
