@@ -161,7 +161,10 @@ fn birth(family: Family, edit dice: Rng) -> Entry? {
   // There's always a daughter by the second child, so the line goes on.
   is_girl = dice.chance(0.6) or (not has_daughter and not children.is_empty())
   child = baby(family, mother, father, if is_girl { :female } else { :male }, edit dice)
-  happening(family, :birth, [mother, family.people.size, father], newcomers: [child])
+
+  // The grandmother comes to look too, which is a chance for the moss to tell the women apart.
+  grandmother = adults(family).filter(id => id == family.people[mother].mother)
+  happening(family, :birth, [mother, family.people.size, father] + grandmother, newcomers: [child])
 }
 
 // Each grown child but the heir faces the door once. The family has each kind of story only once,

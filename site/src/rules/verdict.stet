@@ -1,0 +1,53 @@
+// Compares what the moss believes with what was true. Only the ending uses this.
+import ./life { Life, sitters }
+import ./memory { Figure, Sighting }
+import ./person { Id, Person }
+
+// A sighting, with who it really was and who the moss's name for it belongs to.
+pub data Guess { sighting: Sighting, truth: Id, taken_for: Id }
+
+pub fn Guess.is_right(self) -> Bool { @truth == @taken_for }
+
+pub fn guesses(life: Life) -> List<Guess> {
+  truths = life.wakings.flat_map(year => sitters(life.family.entry(year)))
+  sightings = life.memory.sightings
+  var all = List<Guess>()
+  for i, sighting in sightings {
+    first = sightings.find_where(s => s.is_first and s.figure == sighting.figure)
+      else panic("no first sighting")
+    all.push(Guess { sighting, truth: truths[i], taken_for: truths[first] })
+  }
+
+  all
+}
+
+// The people whom the moss has rolled into one figure, in the order that it saw them.
+pub fn people_behind(all: [Guess], figure: Figure) -> List<Id> {
+  without_repeats(all.filter(guess => guess.sighting.figure == figure).map(guess => guess.truth))
+}
+
+pub fn figures_for(all: [Guess], id: Id) -> List<Figure> {
+  without_repeats(all.filter(guess => guess.truth == id).map(guess => guess.sighting.figure))
+}
+
+pub fn people_seen(all: [Guess]) -> List<Id> { without_repeats(all.map(guess => guess.truth)) }
+
+fn without_repeats(numbers: [Int]) -> List<Int> {
+  var distinct_numbers = List<Int>()
+  for number in numbers {
+    if not distinct_numbers.has(number) { distinct_numbers.push(number) }
+  }
+
+  distinct_numbers
+}
+
+pub fn minds_changed(life: Life) -> Int { life.family.chronicle.count(e => e.mind() == :swayed) }
+
+// The people who were born in this life, but not in the one where the moss never woke.
+pub fn owed_to_the_moss(life: Life) -> List<Person> {
+  var unwatched = Life(life.house)
+  while unwatched.approaching() is not none { unwatched.sleep() }
+  life.family.people.filter(
+    person => person.mother is not none and not unwatched.family.people.has(person)
+  )
+}
