@@ -1,5 +1,6 @@
-// These are the faces that several files' tests share.
+// These are the faces and the house that several files' tests share.
 import ./face { Age, Features, Look }
+import ./life { Life }
 
 pub const mother = Look {
   sex: :female,
@@ -23,3 +24,14 @@ pub const stranger = Look {
 }
 
 pub fn aged(look: Look, age: Age) -> Look { Look { ..look, age } }
+
+// In house 7, Edith and Harold have Frances, who looks like her mother but for her straight hair.
+// This lives there up to the end of `until`, waking in just these years.
+pub fn house_seven(wakings: [Int], until: Int = 2025) -> Life {
+  var life = Life(7)
+  while life.approaching() is some(entry) and entry.year <= until {
+    if wakings.has(entry.year) { life.wake() } else { life.sleep() }
+  }
+
+  life
+}

@@ -1,0 +1,134 @@
+// What the moss thinks as it dries out: who each face was, and whether it had been wrong before.
+import ../rules/face { Age, Look, resembles }
+import ../rules/life { Life }
+import ../rules/memory { Figure, Memory, Sighting }
+import ./nicknames { nickname }
+import ./prose { listed }
+
+pub type Conclusion = met | recognized | corrected
+
+// A thought about one face, beside the face that it's being compared with.
+pub data Musing {
+  conclusion: Conclusion,
+  face: Sighting,
+  likeness: Sighting?,
+  name: Text,
+  thought: Text,
+}
+
+// The thoughts that follow the latest waking.
+pub fn musings(life: Life) -> List<Musing> {
+  year = life.wakings.last() else return []
+  memory = life.memory
+  var all = List<Musing>()
+  for sighting in memory.sightings {
+    if sighting.corrections.last() is some(correction) and correction.year == year {
+      all.push(second_thought(memory, sighting, correction.from, year))
+    }
+  }
+
+  memory.seen_in(year)
+      .map(face => if face.is_first { meeting(memory, face) } else { reunion(life, face) })
+    + all
+}
+
+fn meeting(memory: Memory, face: Sighting) -> Musing {
+  name = nickname(memory, face.figure)
+  lookalike = memory.seen_in(face.year)
+    .first_where(other => not other.is_first and resembles(other.look, face.look))
+  thought = match lookalike {
+    some(other) =>
+      "Very like {nickname(memory, other.figure)}. But they're side by side, so there must be two."
+    none => first_impression(face.look)
+  }
+
+  Musing { conclusion: :met, face, likeness: lookalike, name, thought }
+}
+
+fn first_impression(look: Look) -> Text {
+  match look.age {
+    :baby => "Hardly more than a spore, and wet at both ends."
+    :child => "A seedling, with {hair(look)} and {look.features.eyes.name} eyes."
+    else => "Someone new, with {hair(look)}, {look.features.eyes.name} eyes and a {look.features.nose.name} nose."
+  }
+}
+
+fn hair(look: Look) -> Text {
+  color = if look.age == :old { "gray" } else { look.features.hair.name }
+  "{look.features.curl.name} {color} hair"
+}
+
+fn reunion(life: Life, face: Sighting) -> Musing {
+  last = life.memory.seen_as(face.figure).last_where(s => s.year < face.year)
+  thought = match last {
+    none => "I know that face from somewhere."
+    some(before) if is_photograph(life, before) =>
+      "Last time, behind glass. Now up and about again! I knew it was only a dry spell."
+    some(before) if is_photograph(life, face) =>
+      "Gone flat, and very still. But I know the {shared(before.look, face.look)}."
+    some(before) =>
+      what_has_changed(before.look, face.look, face.year - before.year, face.year + face.figure)
+  }
+
+  Musing {
+    conclusion: :recognized,
+    face,
+    likeness: last,
+    name: nickname(life.memory, face.figure),
+    thought,
+  }
+}
+
+fn is_photograph(life: Life, sighting: Sighting) -> Bool {
+  life.family.entry(sighting.year).event is :death(_)
+    and life.memory.seen_in(sighting.year).last() == sighting
+}
+
+const boasts: List<Text> = [
+  "I never forget a face.",
+  "Who else could it be?",
+  "There's no fooling me.",
+  "We're old friends.",
+  "That settles it.",
+]
+
+// The moss comes back green after years of being brown, so it sees nothing odd in people doing so.
+fn what_has_changed(before: Look, now: Look, gap: Int, turn: Int) -> Text {
+  years = gap.with_noun("year", "years")
+  match (before.age, now.age) {
+    (:baby, _) if gap >= 2 => "{years} on, and no bigger. Some of us are slow growers."
+    (:baby, _) => "Still very small, and still very loud."
+    (:child, :child) if gap >= 13 => "Still small after {years}. Not enough light, perhaps."
+    (:child, :grown | :old) =>
+      "How that one has shot up! But there's no mistaking the {shared(before, now)}."
+    (:grown | :old, :child) => "Much smaller than before. Well, I shrink too, when I'm dry."
+    (:old, :grown) =>
+      "Gray when we last met, and now the color's back. Someone must have been watering."
+    (:grown, :old) => "Gone gray, and in need of a good soak. But I know the {shared(before, now)}."
+    (:grown, :grown) if gap >= 20 =>
+      "{years}, and hardly a day older. The same {shared(before, now)}."
+    else => "The same {shared(before, now)}. {boasts[turn % boasts.size]}"
+  }
+}
+
+fn shared(a: Look, b: Look) -> Text {
+  (first, second) = (a.features, b.features)
+  var same = List<Text>()
+  if hair(a) == hair(b) { same.push(hair(a)) }
+  if first.has_freckles and second.has_freckles { same.push("freckles") }
+  if first.eyes == second.eyes { same.push("{first.eyes.name} eyes") }
+  if first.nose == second.nose { same.push("{first.nose.name} nose") }
+  same.truncate(2)
+  if same.is_empty() { "general shape" } else { listed(same) }
+}
+
+fn second_thought(memory: Memory, face: Sighting, mistaken: Figure, year: Int) -> Musing {
+  name = nickname(memory, face.figure)
+  Musing {
+    conclusion: :corrected,
+    face,
+    likeness: memory.seen_in(year).first_where(s => s.figure == face.figure),
+    name,
+    thought: "Now that I see them together, the one in {face.year} can't have been {nickname(memory, mistaken)}. It was {name}.",
+  }
+}

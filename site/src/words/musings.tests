@@ -1,0 +1,34 @@
+import ../rules/samples { house_seven }
+
+fn thoughts(wakings: [Int]) -> List<Text> {
+  musings(house_seven(wakings)).map(musing => "{musing.name}: {musing.thought}")
+}
+
+test "the first faces are all new" {
+  expect thoughts([]) == []
+  expect thoughts([1946]) == [
+    "Wren: Someone new, with curly chestnut hair, blue eyes and a broad nose.",
+    "Conker: Someone new, with curly chestnut hair, brown eyes and a broad nose.",
+  ]
+}
+
+test "Frances is taken for her mother, who seems not to have aged" {
+  expect thoughts([1946, 1969])
+    == ["Wren: 23 years, and hardly a day older. The same blue eyes and broad nose."]
+}
+
+test "when they're seen together, the moss says which sighting it got wrong" {
+  expect thoughts([1946, 1952, 1969, 1975]).last()
+    == "Sprout: Now that I see them together, the one in 1969 can't have been Wren. It was Sprout."
+  expect not thoughts([1946, 1952, 1969, 1975, 1991]).any(thought => thought.contains("1969"))
+}
+
+test "one baby does for all of them" {
+  expect thoughts([1947, 1975])
+    .has("Spore: 28 years on, and no bigger. Some of us are slow growers.")
+}
+
+test "a photograph counts as a face" {
+  expect thoughts([1946, 2006]).last()
+    == "Wren: Gone flat, and very still. But I know the blue eyes and broad nose."
+}
