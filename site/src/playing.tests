@@ -1,0 +1,29 @@
+// These are the steps that the page's tests share. They play in house 7.
+import test_tabs { BrowserTab, css, open_tab, wait }
+
+pub fn settle_in() -> BrowserTab {
+  tab = open_tab("/")
+  tab.set_frame_rate(2)
+  tab.type("House number", "7")
+  press(tab, "Settle on the sill")
+  tab
+}
+
+// Clicks a button, and waits for any years to go by.
+pub fn press(tab: BrowserTab, label: Str) {
+  tab.click(label)
+  wait(5s)
+}
+
+pub fn when(tab: BrowserTab) -> Text { tab.texts(css(".when")).join("") }
+
+pub fn sleep_until(tab: BrowserTab, year: Int) {
+  while not when(tab).ends_with("{year}") { press(tab, "Sleep on") }
+}
+
+// Wakes in that year, and stops at the moss's thoughts.
+pub fn muse_in(tab: BrowserTab, year: Int) {
+  sleep_until(tab, year)
+  press(tab, "Wake")
+  press(tab, "Who were they?")
+}

@@ -1,0 +1,53 @@
+// Where the player has got to. The whole life can be worked out again from this.
+import ./event { Entry }
+import ./life { Life }
+
+pub type House = Int where 1 <= it <= 9999, "Choose a number from 1 to 9999."
+
+pub type Step = feeling | watching | musing | reading
+
+pub data Progress { house: House, answers: List<Bool> = [], step: Step = :feeling }
+
+// What the player is looking at.
+pub type Screen = title | omen(Entry) | scene(Entry) | musing(Entry) | last_sleep | memoir
+
+pub type Move = wake | sleep | go_on
+
+pub fn screen_for(step: Step, life: Life) -> Screen {
+  // The truth is kept back until there's nothing left to choose.
+  claim if result == :memoir { life.approaching() is none }
+
+  if life.wakings.last() is some(year) {
+    if step == :watching { return :scene(life.family.entry(year)) }
+    if step == :musing { return :musing(life.family.entry(year)) }
+  }
+
+  if life.approaching() is some(entry) { return :omen(entry) }
+  if step == :reading { :memoir } else { :last_sleep }
+}
+
+// A move that doesn't belong on this screen does nothing.
+pub fn Progress.make(edit self, move: Move, screen: Screen) {
+  // No move takes back an answer.
+  claim @house == old @house
+  claim if screen is :omen(_) and move != :go_on {
+    @answers == old @answers + [move == :wake]
+  } else {
+    @answers == old @answers
+  }
+
+  match (screen, move) {
+    (:omen(_), :wake) => {
+      @answers.push(true)
+      @step = :watching
+    }
+    (:omen(_), :sleep) => {
+      @answers.push(false)
+      @step = :feeling
+    }
+    (:scene(_), :go_on) => @step = :musing
+    (:musing(_), :go_on) => @step = :feeling
+    (:last_sleep, :go_on) => @step = :reading
+    else => {}
+  }
+}

@@ -1,0 +1,58 @@
+// The page's state: the game in hand, and the short pauses in which time is seen to pass.
+import ./rules/family { first_year, last_year }
+import ./rules/life { Life, replay }
+import ./rules/progress { House, Move, Progress, Screen, screen_for }
+
+// This is long enough that a double click can't answer two screens.
+const shortest_pause = 700ms
+const slowest_year = 350ms
+const longest_drift = 4s
+
+var progress: Progress? = none
+
+pub live life: Life = replay(@progress?.house else 1, @progress?.answers else [])
+
+pub live screen: Screen = if @progress is some(progress) {
+  screen_for(progress.step, @life)
+} else {
+  :title
+}
+
+live true_year = match @screen {
+  :title => first_year
+  :omen(entry) | :scene(entry) | :musing(entry) => entry.year
+  :last_sleep | :memoir => last_year
+}
+
+// While the years drift by, this is the one on show.
+var drifting_year: Int? = none
+
+pub live year = @drifting_year else @true_year
+pub live is_drifting = @drifting_year is not none
+pub live is_ready = not pause.running
+
+pub fn begin(house: House) {
+  @progress = Progress { house }
+  pause(first_year)
+}
+
+pub fn make(move: Move) {
+  if not @is_ready { return }
+  (before, from) = (@screen, @year)
+  if edit @progress is some(progress) { progress.make(move, before) }
+  if @screen != before { pause(from) }
+}
+
+action pause(from: Int) {
+  restart if running
+
+  gap = @true_year - from
+  @drifting_year = if gap > 0 { from } else { none }
+  await sleep(shortest_pause)
+  for year in from + 1..=from + gap {
+    @drifting_year = year
+    await sleep(min(slowest_year, longest_drift / gap))
+  }
+
+  @drifting_year = none
+}
