@@ -18,10 +18,11 @@
 }
 
 body { background: var(--night); color: var(--cream) }
+h1, h2, h3, p { margin: 0 }
 h1, h2, h3 { font-weight: 400; letter-spacing: 0 }
 button { font-size: 1.0625rem }
 
-.page { max-width: 86rem; margin-inline: auto; padding: 0 clamp(0.75rem, 3vw, 2rem) 2rem }
+.page { max-width: 86rem; margin-inline: auto; padding: 0 clamp(0.75rem, 3vw, 2rem) 2rem; color: var(--cream) }
 .page > header { display: flex; flex-wrap: wrap; align-items: center; gap: 0 1rem; min-height: 4.25rem }
 .page > header h1 { margin-inline-end: auto; font-size: 1.6rem; font-style: italic }
 

@@ -2,6 +2,7 @@
 import ./session
 import ./views/panels { Asleep, LastSleep, Omen, Scene, Title }
 import ./views/gauges { Timeline, WakingsLeft }
+import ./views/window { Picture }
 
 view Page() {
   <div class="page dark">
@@ -11,6 +12,7 @@ view Page() {
     </header>
     <main class="game">
       <div class="window">
+        <Picture/>
         <Timeline/>
       </div>
       <section id="panel" class="panel" tabindex="-1" aria-live="polite">

@@ -27,3 +27,10 @@ pub fn muse_in(tab: BrowserTab, year: Int) {
   press(tab, "Wake")
   press(tab, "Who were they?")
 }
+
+// The red, green and blue at a point of the picture, given in the units that it's painted in.
+pub fn color_at(tab: BrowserTab, x: F64, y: F64) -> (Int, Int, Int) {
+  scale = tab.bounding_box(css("#picture")).width / 960.0
+  color = tab.color_at(css("#picture"), x * scale, y * scale)
+  (color.r, color.g, color.b)
+}

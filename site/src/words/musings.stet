@@ -34,7 +34,7 @@ pub fn musings(life: Life) -> List<Musing> {
 
 fn meeting(memory: Memory, face: Sighting) -> Musing {
   name = nickname(memory, face.figure)
-  lookalike = memory.seen_in(face.year)
+  lookalike = copy memory.seen_in(face.year)
     .first_where(other => not other.is_first and resembles(other.look, face.look))
   thought = match lookalike {
     some(other) =>
@@ -59,7 +59,7 @@ fn hair(look: Look) -> Text {
 }
 
 fn reunion(life: Life, face: Sighting) -> Musing {
-  last = life.memory.seen_as(face.figure).last_where(s => s.year < face.year)
+  last = copy life.memory.seen_as(face.figure).last_where(s => s.year < face.year)
   thought = match last {
     none => "I know that face from somewhere."
     some(before) if is_photograph(life, before) =>
