@@ -44,6 +44,14 @@ button { font-size: 1.0625rem }
 
 .panel { grid-area: 1 / 2 / 3; display: flex; flex-direction: column; gap: 0.9rem; outline: none }
 
+.panel h2 { font-size: 1.9rem; line-height: 1.15 }
+.panel .when + h2 { margin-top: -0.6rem }
+.panel :is(h2, .when) { animation: appear 0.6s both }
+.panel footer { display: flex; gap: 0.75rem; margin-top: 0.5rem }
+.panel footer button { flex: 1; height: 3rem }
+
+.portrait { display: block; width: 100%; height: auto; aspect-ratio: 1; border-radius: 8px }
+
 @keyframes appear { from { opacity: 0; translate: 0 0.3rem } }
 
 @media (max-width: 54rem) {

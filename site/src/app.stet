@@ -2,6 +2,7 @@
 import ./session
 import ./views/panels { Asleep, LastSleep, Omen, Scene, Title }
 import ./views/gauges { Timeline, WakingsLeft }
+import ./views/musings { Acquaintances, Musings }
 import ./views/window { Picture }
 
 view Page() {
@@ -22,11 +23,13 @@ view Page() {
           match session.screen {
             :title => <Title/>
             :omen(entry) => <Omen entry={entry}/>
-            :scene(entry) | :musing(entry) => <Scene entry={entry}/>
+            :scene(entry) => <Scene entry={entry}/>
+            :musing(_) => <Musings/>
             :last_sleep | :memoir => <LastSleep/>
           }
         }
       </section>
+      if session.screen != :title { <Acquaintances/> }
     </main>
   </div>
 }

@@ -3,7 +3,7 @@ import test_tabs { BrowserTab, css, open_tab, wait }
 
 pub fn settle_in() -> BrowserTab {
   tab = open_tab("/")
-  tab.set_frame_rate(2)
+  tab.set_frame_rate(1)
   tab.type("House number", "7")
   press(tab, "Settle on the sill")
   tab
@@ -15,7 +15,7 @@ pub fn press(tab: BrowserTab, label: Str) {
   wait(5s)
 }
 
-pub fn when(tab: BrowserTab) -> Text { tab.texts(css(".when")).join("") }
+pub fn when(tab: BrowserTab) -> Text { tab.texts(css("#panel .when")).join("") }
 
 pub fn sleep_until(tab: BrowserTab, year: Int) {
   while not when(tab).ends_with("{year}") { press(tab, "Sleep on") }

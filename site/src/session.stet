@@ -1,6 +1,7 @@
 // The page's state: the game in hand, and the short pauses in which time is seen to pass.
 import ./rules/family { first_year, last_year }
 import ./rules/life { Life, replay }
+import ./rules/memory { Memory }
 import ./rules/progress { House, Move, Progress, Screen, screen_for }
 
 // This is long enough that a double click can't answer two screens.
@@ -16,6 +17,13 @@ pub live screen: Screen = if @progress is some(progress) {
   screen_for(progress.step, @life)
 } else {
   :title
+}
+
+// While a scene plays, the moss hasn't yet thought about who is in it.
+pub live known: Memory = match @progress {
+  some(progress) if @screen is :scene(_) =>
+    replay(progress.house, progress.answers[..progress.answers.size - 1]).memory
+  else => @life.memory
 }
 
 live true_year = match @screen {

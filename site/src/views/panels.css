@@ -1,6 +1,4 @@
-h2 { font-size: 1.9rem; line-height: 1.15 }
-.when + h2 { margin-top: -0.6rem }
-h2, .when, .omen, .signs, .asleep { animation: appear 0.6s both }
+.omen, .signs, .asleep { animation: appear 0.6s both }
 
 .begin { display: flex; flex-direction: row; align-items: end; gap: 0.75rem; margin-top: 0.5rem }
 .begin label { flex: 0 0 7.5rem }
@@ -23,5 +21,4 @@ h2, .when, .omen, .signs, .asleep { animation: appear 0.6s both }
 .lines p { padding: 0.55rem 0.85rem; border-radius: 4px 14px 14px 14px; background: var(--cream); color: #2b2618; line-height: 1.35 }
 .lines .deed p { padding: 0.1rem 0; background: none; color: var(--faded); font-style: italic }
 
-footer { display: flex; gap: 0.75rem; margin-top: 0.5rem }
-footer button { flex: 1; height: 3rem }
+.lines :global(.portrait) { flex: none; width: 2.75rem; border-radius: 50% }

@@ -5,6 +5,7 @@ import ../rules/progress { House, Move }
 import ../session
 import ../words/script { Season, Splash }
 import ../words/telling { true_script }
+import ./portrait { Portrait }
 
 pub view Title() {
   var house: House? = House(1 + Random.below(9999))
@@ -76,7 +77,12 @@ pub view Scene(entry: Entry) {
   <h2>"Awake, and green"</h2>
   <ol class="lines">
     for i, line in @script.lines key i {
-      <li class.deed={line.speaker is none}><p>{line.text}</p></li>
+      <li class.deed={line.speaker is none}>
+        if line.speaker is some(speaker) {
+          <Portrait look={session.life.family.people[entry.cast[speaker]].look_in(entry.year)}/>
+        }
+        <p>{line.text}</p>
+      </li>
     }
   </ol>
   <footer><MoveButton move={:go_on} label="Who were they?"/></footer>
@@ -93,7 +99,7 @@ pub view LastSleep() {
   <footer><MoveButton move={:go_on} label="Read the memoir"/></footer>
 }
 
-view MoveButton(move: Move, label: Str) {
+pub view MoveButton(move: Move, label: Str) {
   <button
     class.primary={move != :sleep}
     disabled={not session.is_ready}

@@ -53,6 +53,25 @@ fn first_impression(look: Look) -> Text {
   }
 }
 
+// A face in words, for someone who can't see its portrait.
+pub fn described(look: Look) -> Text {
+  who = match (look.age, look.sex) {
+    (:baby, _) => return "A baby"
+    (:child, :female) => "A girl"
+    (:child, :male) => "A boy"
+    (_, :female) => "A woman"
+    (_, :male) => "A man"
+  }
+
+  var features: List<Text> = [
+    hair(look),
+    "{look.features.eyes.name} eyes",
+    "a {look.features.nose.name} nose",
+  ]
+  if look.features.has_freckles { features.push("freckles") }
+  "{who} with {listed(features)}"
+}
+
 fn hair(look: Look) -> Text {
   color = if look.age == :old { "gray" } else { look.features.hair.name }
   "{look.features.curl.name} {color} hair"
