@@ -3,10 +3,14 @@ import test_tabs { BrowserTab, css, open_tab, wait }
 
 pub fn settle_in() -> BrowserTab {
   tab = open_tab("/")
+  begin(tab)
+  tab
+}
+
+pub fn begin(tab: BrowserTab) {
   tab.set_frame_rate(1)
   tab.type("House number", "7")
   press(tab, "Settle on the sill")
-  tab
 }
 
 // Clicks a button, and waits for any years to go by.
@@ -26,6 +30,10 @@ pub fn muse_in(tab: BrowserTab, year: Int) {
   sleep_until(tab, year)
   press(tab, "Wake")
   press(tab, "Who were they?")
+}
+
+pub fn wake_through(tab: BrowserTab) {
+  for label in ["Wake", "Who were they?", "Curl up and sleep"] { press(tab, label) }
 }
 
 // The red, green and blue at a point of the picture, given in the units that it's painted in.

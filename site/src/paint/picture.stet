@@ -1,16 +1,21 @@
 // Puts the whole picture together. Asleep, the view is close on the moss, and it draws back as the
 // moss wakes.
 import browser
-import ./brush { Pen, between, eased, height, line, placed, scatter, slab, wash, width }
-import ./color { css, mix }
+import math { tau }
+import ./brush { Pen, between, eased, height, line, placed, ring, scatter, slab, wash, width }
+import ./color { Color, mix }
 import ./dark { paint_dark, paint_tremors, paint_weather }
 import ./drop { paint_drop }
+import ./kitchen { long_after, paint_kitchen }
 import ./moss { paint_moss }
 import ./motion { Motion, Stage }
+import ./tableau { Tableau }
 
-pub fn paint_picture(pen: Pen, stage: Stage, motion: Motion) {
+// The tableau is that of the latest waking.
+pub fn paint_picture(pen: Pen, stage: Stage, motion: Motion, tableau: Tableau?) {
   sight = eased(motion.sight)
   if sight < 1.0 { paint_sleep(pen, stage, motion) }
+  if sight > 0.0 and tableau is some(scene) { paint_sight(pen, scene, motion, sight) }
   paint_sill(
     pen,
     between(490.0, 545.0, sight),
@@ -34,7 +39,27 @@ fn paint_sleep(pen: Pen, stage: Stage, motion: Motion) {
   }
 }
 
-fn paint_sill(pen: Pen, top: F64, paint: Int) {
+// The room opens out from the moss like a ripple, and closes the same way.
+fn paint_sight(pen: Pen, tableau: Tableau, motion: Motion, sight: F64) {
+  (x, y, radius) = (between(480.0, 190.0, sight), 480.0, 930.0 * sight)
+  pen.save()
+  if sight < 1.0 {
+    ring(pen, 0xe3f6ff, x, y, radius, 14.0, opacity: 0.5)
+    pen.begin_path()
+    pen.arc(x, y, radius, 0, tau)
+    pen.clip()
+  }
+
+  paint_kitchen(
+    pen,
+    tableau,
+    if motion.cue == :awake { motion.cue_seconds } else { long_after },
+    motion.clock,
+  )
+  pen.restore()
+}
+
+fn paint_sill(pen: Pen, top: F64, paint: Color) {
   wash(pen, paint, mix(paint, 0x14100a, 0.45), 0.0, top, width, height - top)
   slab(pen, 0xfff6dd, 0.0, top, width, 2.5, opacity: 0.3)
   for i in 0..14 {

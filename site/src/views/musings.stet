@@ -49,7 +49,7 @@ pub view Acquaintances() {
   <section class="acquaintances" aria-label="Everyone I know">
     <p class="when">"Everyone I know"</p>
     if @memory.figure_count == 0 {
-      <p class="hint">"Nobody yet. I shall have to wake up for that."</p>
+      <p class="hint">"Nobody yet."</p>
     }
     <ul>
       for figure in 0..@memory.figure_count {

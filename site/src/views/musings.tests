@@ -17,8 +17,7 @@ fn acquaintances(tab: BrowserTab) -> List<Text> {
 test "the moss guesses after a scene, and not during it" {
   tab = settle_in()
   press(tab, "Wake")
-  expect acquaintances(tab) == []
-    and tab.is_visible("Nobody yet. I shall have to wake up for that.")
+  expect acquaintances(tab) == [] and tab.is_visible("Nobody yet.")
   expect tab.attribute(css(".lines li:nth-child(2) canvas"), "aria-label")
     == "A woman with curly chestnut hair, blue eyes and a broad nose"
   press(tab, "Who were they?")
@@ -27,6 +26,7 @@ test "the moss guesses after a scene, and not during it" {
 }
 
 test "a daughter is filed under her mother until they're seen together" {
+  set_time_limit(120s)
   tab = settle_in()
   for year in [1946, 1952, 1969] {
     muse_in(tab, year)

@@ -14,10 +14,10 @@
 
 /* The lines keep time with the speakers' mouths in the picture. */
 .lines { display: grid; gap: 0.7rem; margin: 0; padding: 0; list-style: none }
-.lines li { display: flex; align-items: center; gap: 0.7rem; margin: 0; animation: appear 0.5s 1s both }
-.lines li:nth-child(2) { animation-delay: 2.2s }
-.lines li:nth-child(3) { animation-delay: 3.4s }
-.lines li:nth-child(4) { animation-delay: 4.6s }
+.lines li { display: flex; align-items: center; gap: 0.7rem; margin: 0; animation: appear 0.5s 1.4s both }
+.lines li:nth-child(2) { animation-delay: 2.6s }
+.lines li:nth-child(3) { animation-delay: 3.8s }
+.lines li:nth-child(4) { animation-delay: 5s }
 .lines p { padding: 0.55rem 0.85rem; border-radius: 4px 14px 14px 14px; background: var(--cream); color: #2b2618; line-height: 1.35 }
 .lines .deed p { padding: 0.1rem 0; background: none; color: var(--faded); font-style: italic }
 

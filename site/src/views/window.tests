@@ -17,3 +17,30 @@ test "the moss is brown while it sleeps, and green when it wakes" {
   press(tab, "Wake")
   expect greenness(tab, 190.0, 560.0) > 100
 }
+
+test "each name hangs over the head that it belongs to" {
+  tab = settle_in()
+  playing.muse_in(tab, 1946)
+  expect tab.texts(css(".tag")) == ["Wren", "Conker"]
+  picture = tab.bounding_box(css("#picture"))
+  middles = tab.bounding_boxes(css(".tag"))
+    .map(tag => (tag.x + tag.width / 2.0 - picture.x) * 960.0 / picture.width)
+
+  // Edith is much paler than Harold, so the forehead under each tag shows who is standing there.
+  reds = middles.map(x => playing.color_at(tab, x, 222.0).0)
+  expect reds[0] > 225 and 160 < reds[1] < 195
+}
+
+test "a piano that the moss saved is still there years later, and one that was sold is gone" {
+  set_time_limit(120s)
+  for is_saved in [true, false] {
+    tab = test_tabs.open_tab("/", browser: "{is_saved}")
+    playing.begin(tab)
+    playing.sleep_until(tab, 1962)
+    if is_saved { playing.wake_through(tab) } else { press(tab, "Sleep on") }
+    press(tab, "Wake")
+    (red, _, _) = playing.color_at(tab, 120.0, 300.0)
+    expect (red < 110) == is_saved
+    tab.close()
+  }
+}

@@ -7,6 +7,7 @@ pub fn pastime(kind: Pastime, one: Role, other: Role) -> Script {
     :television => Script {
       splash: :tea,
       season: :summer,
+      prop: :television,
       mood: :glad,
       omen: "Something heavy has been carried in, and it whines. Nobody is watching the teapot.",
       lines: [

@@ -21,6 +21,7 @@ pub type Prop =
   | seedling
   | pears
   | bottle
+  | television
 
 pub data Script {
   splash: Splash,
