@@ -1,5 +1,7 @@
 // These are the steps that the page's tests share. They play in house 7.
+import json
 import test_tabs { BrowserTab, css, open_tab, wait }
+import ./rules/progress { Step }
 
 pub fn settle_in() -> BrowserTab {
   tab = open_tab("/")
@@ -41,4 +43,11 @@ pub fn color_at(tab: BrowserTab, x: F64, y: F64) -> (Int, Int, Int) {
   scale = tab.bounding_box(css("#picture")).width / 960.0
   color = tab.color_at(css("#picture"), x * scale, y * scale)
   (color.r, color.g, color.b)
+}
+
+// Reopens the page as if these answers had been given in house 7.
+pub fn restore(tab: BrowserTab, answers: [Bool], step: Step) {
+  tab.store(:local, "moss", `{"progress":{"house":7,"answers":` + json.encode(answers) + `,"step":"` + step.name + `"}}`)
+  tab.reload()
+  tab.set_frame_rate(1)
 }

@@ -1,15 +1,18 @@
 // The page's state: the game in hand, and the short pauses in which time is seen to pass.
+import storage
 import ./rules/family { first_year, last_year }
 import ./rules/life { Life, replay }
 import ./rules/memory { Memory }
-import ./rules/progress { House, Move, Progress, Screen, screen_for }
+import ./rules/progress { House, Move, Progress, Saved, Screen, screen_for }
 
 // This is long enough that a double click can't answer two screens.
 const shortest_pause = 700ms
 const slowest_year = 350ms
 const longest_drift = 4s
 
-var progress: Progress? = none
+// Each answer is saved as it's given, so reloading the page doesn't turn back time.
+live saved = storage.slot("moss", Saved {}, on.outside_change: stop_drifting())
+live progress: Progress? = @saved.value.progress
 
 pub live life: Life = replay(@progress?.house else 1, @progress?.answers else [])
 
@@ -40,14 +43,23 @@ pub live is_drifting = @drifting_year is not none
 pub live is_ready = not pause.running
 
 pub fn begin(house: House) {
-  @progress = Progress { house }
+  @saved.set(Saved { progress: Progress { house } })
   pause(first_year)
+}
+
+pub fn leave_the_house() {
+  stop_drifting()
+  @saved.set(Saved {})
 }
 
 pub fn make(move: Move) {
   if not @is_ready { return }
-  (before, from) = (@screen, @year)
-  if edit @progress is some(progress) { progress.make(move, before) }
+  (seen, before, from) = (@progress, @screen, @year)
+  @saved.change(it => {
+    // If another tab has just moved on, this move was meant for a screen that has gone.
+    if it.progress == seen and edit it.progress is some(progress) { progress.make(move, before) }
+  })
+
   if @screen != before { pause(from) }
 }
 
@@ -62,5 +74,10 @@ action pause(from: Int) {
     await sleep(min(slowest_year, longest_drift / gap))
   }
 
+  @drifting_year = none
+}
+
+fn stop_drifting() {
+  pause.stop()
   @drifting_year = none
 }

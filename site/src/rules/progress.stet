@@ -1,4 +1,5 @@
 // Where the player has got to. The whole life can be worked out again from this.
+import json { Json }
 import ./event { Entry }
 import ./life { Life }
 
@@ -7,6 +8,12 @@ pub type House = Int where 1 <= it <= 9999, "Choose a number from 1 to 9999."
 pub type Step = feeling | watching | musing | reading
 
 pub data Progress { house: House, answers: List<Bool> = [], step: Step = :feeling }
+
+pub data Saved { progress: Progress? = none }
+
+Saved is Json
+Progress is Json
+Step is Json
 
 // What the player is looking at.
 pub type Screen = title | omen(Entry) | scene(Entry) | musing(Entry) | last_sleep | memoir

@@ -1,0 +1,79 @@
+import test_tabs { css, open_tab, wait }
+import ./playing { press, settle_in, when }
+
+with test_tabs
+
+test "reloading comes back to the same moment, and gives back no waking" {
+  tab = settle_in()
+  press(tab, "Wake")
+  tab.reload()
+  expect tab.is_visible("Awake, and green") and tab.is_visible("11 wakings left")
+  press(tab, "Who were they?")
+  press(tab, "Curl up and sleep")
+  tab.click("Sleep on")
+  tab.reload()
+  expect when(tab) == "Spring 1949" and tab.is_visible("11 wakings left")
+}
+
+test "two tabs share one life, and can't both answer a splash" {
+  first = settle_in()
+  second = open_tab("/")
+  second.set_frame_rate(1)
+  expect when(second) == "Spring 1946"
+  first.click("Sleep on")
+  wait(200ms)
+
+  // The first tab is still watching the years drift when the second answers the next splash.
+  expect when(second) == "Spring 1947"
+  press(second, "Wake")
+  for tab in [first, second] {
+    expect when(tab) == "Spring 1947" and tab.is_visible("Awake, and green")
+    expect tab.is_visible("11 wakings left")
+  }
+}
+
+test "starting over asks first, even while the years are going by" {
+  tab = settle_in()
+  press(tab, "Start over")
+  press(tab, "Stay")
+  expect when(tab) == "Spring 1946"
+  tab.click("Sleep on")
+  tab.click("Start over")
+  tab.click("Leave")
+  expect tab.is_visible("Settle on the sill")
+  playing.begin(tab)
+  expect when(tab) == "Spring 1946" and tab.is_visible("12 wakings left")
+}
+
+test "a damaged save starts afresh, and a greedy one still gets twelve wakings" {
+  tab = settle_in()
+  tab.store(:local, "moss", `{"progress":{"house":0}}`)
+  tab.reload()
+  expect tab.is_visible("Settle on the sill")
+  playing.restore(tab, [true; 30], :feeling)
+  expect tab.is_visible("0 wakings left") and tab.count(css(".track .woke")) == 12
+  expect tab.is_visible("Eighty years have passed") and not tab.is_visible("Wake")
+}
+
+test "a save can't skip ahead to the truth" {
+  tab = settle_in()
+  playing.restore(tab, [false], :reading)
+  expect when(tab) == "Spring 1947" and tab.is_visible("Wake")
+}
+
+test "the game can be played when nothing can be saved" {
+  tab = open_tab("/")
+  tab.set_storage_full(true)
+  playing.begin(tab)
+  press(tab, "Sleep on")
+  press(tab, "Sleep on")
+  expect when(tab) == "Spring 1949"
+}
+
+test "the game goes on if the storage fills up partway" {
+  tab = settle_in()
+  press(tab, "Sleep on")
+  tab.set_storage_full(true)
+  for _ in 0..3 { press(tab, "Sleep on") }
+  expect when(tab) == "Summer 1955"
+}
