@@ -1,0 +1,51 @@
+import test_tabs { BrowserTab, css, open_tab }
+import ../playing { press, restore, settle_in, wake_through }
+
+with test_tabs
+
+// The moss wakes at these of house 7's splashes, counting from 0, and the memoir is opened.
+fn memoir_after(wakings: [Int]) -> BrowserTab {
+  tab = open_tab("/")
+  restore(tab, List.filled_by(45, i => wakings.has(i)), :feeling)
+  press(tab, "Read the memoir")
+  tab
+}
+
+test "the memoir is set beside the chronicle, with its mistakes pointed out" {
+  // These are 1946, 1962 and 1969: Edith and Harold, Edith and the piano, and Frances alone.
+  tab = memoir_after([0, 7, 10])
+  expect tab.texts(css(".tally dd")) == ["3 of 12", "3 of 12", "1 of 4", "1"]
+  expect tab.texts(css(".waking .record b")) == ["1946", "1962", "1969"]
+  expect tab.texts(css(".waking .memoir p"))[1]
+    == "Wren looked at me, and then patted the big brown animal. It was allowed to stay."
+  expect tab.texts(css(".swayed"))
+    == ["The moss did that. Had it slept: “Money was short, and Edith sold the piano.”"]
+  expect tab.texts(css(".mistake")) == ["This “Wren” was Frances, mistaken for her mother, Edith."]
+  expect tab.texts(css(".slept .memoir p"))[0]
+    == "I slept for 15 years. They will have waited for me."
+  expect tab.texts(css(".household li:not(.unseen) h3")) == ["Edith", "Harold", "Frances"]
+  expect tab.texts(css(".household li:not(.unseen) .known-as")) == ["Wren", "Conker", "Wren"]
+}
+
+test "a moss that never woke has a very short memoir" {
+  tab = memoir_after([])
+  expect tab.texts(css(".tally dd")) == ["0 of 12", "0 of 12", "0 of 0", "0"]
+  expect tab.texts(css(".memoir p")) == [
+    "I slept for 80 years. I don't suppose that I missed much.",
+    "It was a quiet house. I don't believe that anybody lived there.",
+  ]
+  expect tab.count(css(".unseen")) == 12
+}
+
+test "a whole game: twelve wakings, a long last sleep, the memoir, and another sill" {
+  set_time_limit(180s)
+  tab = settle_in()
+  for _ in 0..11 { wake_through(tab) }
+  expect tab.is_visible("1 waking left") and tab.is_visible("You can wake only once more.")
+  wake_through(tab)
+  expect tab.is_visible("Eighty years have passed") and tab.texts(css(".year")) == ["2025"]
+  press(tab, "Read the memoir")
+  expect tab.count(css(".waking")) == 12
+  press(tab, "Find another sill")
+  expect tab.is_visible("Settle on the sill")
+}
