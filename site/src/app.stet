@@ -12,7 +12,13 @@ action ask_to_leave() {
   skip if running
 
   detail = "This family's years can't be turned back. You'd begin again from 1946, here or in another house."
-  if await dialog.confirm("Leave this sill?", detail: detail, accept: "Leave", decline: "Stay", is_destructive: true) {
+  if await dialog.confirm(
+    "Leave this sill?",
+    detail: detail,
+    accept: "Leave",
+    decline: "Stay",
+    is_destructive: true,
+  ) {
     session.leave_the_house()
   }
 }
@@ -23,7 +29,14 @@ view Page() {
       <h1>"The Moss on the Sill"</h1>
       if session.screen is not (:title | :memoir) {
         <WakingsLeft/>
-        <button class="ghost icon" aria-label="Start over" title="Start over" on.click={ask_to_leave()}><Icon name={icons.door_open}/></button>
+        <button
+          class="ghost icon"
+          aria-label="Start over"
+          title="Start over"
+          on.click={ask_to_leave()}
+        >
+          <Icon name={icons.door_open}/>
+        </button>
       }
     </header>
     if session.screen == :memoir { <Ending life={session.life}/> } else { <Game/> }

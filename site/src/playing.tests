@@ -47,7 +47,11 @@ pub fn color_at(tab: BrowserTab, x: F64, y: F64) -> (Int, Int, Int) {
 
 // Reopens the page as if these answers had been given in house 7.
 pub fn restore(tab: BrowserTab, answers: [Bool], step: Step) {
-  tab.store(:local, "moss", `{"progress":{"house":7,"answers":` + json.encode(answers) + `,"step":"` + step.name + `"}}`)
+  tab.store(
+    :local,
+    "moss",
+    `{"progress":{"house":7,"answers":` + json.encode(answers) + `,"step":"` + step.name + `"}}`,
+  )
   tab.reload()
   tab.set_frame_rate(1)
 }

@@ -65,7 +65,11 @@ pub fn Family.decisions(self, matter: Matter) -> List<Entry> {
 }
 
 pub fn Family.whereabouts(self, id: Id) -> Whereabouts {
-  if @has_died(id) { return :dead }
+  if @has_died(id) { :dead } else { @last_address(id) }
+}
+
+// Where someone lives, or was living when they died.
+pub fn Family.last_address(self, id: Id) -> Whereabouts {
   for entry in reverse @chronicle {
     if entry.is_about(id) and move_in(entry) is some(place) { return place }
   }

@@ -11,8 +11,8 @@ import ./person { Id, Person }
 // A year goes to the first of these that has something to happen.
 type Thread =
   | ends
-  | death
   | sale
+  | death
   | wedding
   | birth
   | homecoming
@@ -48,8 +48,8 @@ pub fn next_entry(house: Int, family: Family) -> Entry {
 fn propose(thread: Thread, family: Family, edit dice: Rng) -> Entry? {
   match thread {
     :ends => first_or_last_day(family, edit dice)
-    :death => death(family)
     :sale => sale(family, edit dice)
+    :death => death(family)
     :wedding => wedding(family, edit dice)
     :birth => birth(family, edit dice)
     :homecoming => homecoming(family)
@@ -117,9 +117,10 @@ fn is_time_up(family: Family, id: Id) -> Bool {
     )
 }
 
+// The question of selling comes late, so that the last day can be the day of the move.
 fn sale(family: Family, edit dice: Rng) -> Entry? {
-  if family.year() < 2018 or not family.decisions(:house).is_empty() { return none }
-  if family.year() < 2021 and dice.chance(0.6) { return none }
+  if family.year() < 2021 or not family.decisions(:house).is_empty() { return none }
+  if family.year() < 2023 and dice.chance(0.7) { return none }
   crossroads(family, :house, [try casting.keeper(family)], edit dice)
 }
 

@@ -96,3 +96,7 @@ test "decisions have their consequences" (house: u16, greens: u16) {
   was_posted = family.chronicle.any(entry => entry.answer_to(:letter) == true)
   expect was_posted or family.year_of(:homecoming) is none
 }
+
+test "a run of late deaths doesn't crowd out the question of selling" {
+  expect lived(13, 312).decisions(:house).size == 1
+}

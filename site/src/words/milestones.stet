@@ -164,6 +164,23 @@ pub fn death(mourner: Role, late: Role, nth: Int) -> Script {
   }
 }
 
+pub fn distant_death(mourner: Role, late: Role) -> Script {
+  Script {
+    splash: :tears,
+    season: :summer,
+    prop: :letter,
+    mood: :sad,
+    omen: "The telephone rang, and nobody has moved since. A drawer is being searched for something flat.",
+    lines: [
+      say(0, "I was going to write. I'd bought the stamp."),
+      deed("The photograph is stood where the sun will find it."),
+      say(0, "There. You're home now, at any rate."),
+    ],
+    memoir: "{late.name} had arrived, pressed flat, as flowers do in the post. {mourner.name} watered the table.",
+    chronicle: "Word came that {late.name} had died, aged {late.age}.",
+  }
+}
+
 pub fn parting(leaver: Role, parent: Role) -> Script {
   Script {
     splash: :tea,

@@ -29,6 +29,6 @@ test "one baby does for all of them" {
 }
 
 test "a photograph counts as a face" {
-  expect thoughts([1946, 2006]).last()
-    == "Wren: Gone flat, and very still. But I know the blue eyes and broad nose."
+  expect thoughts([1946, 2004]).last()
+    == "Conker: Gone flat, and very still. But I know the brown eyes and broad nose."
 }

@@ -31,6 +31,8 @@ pub fn script_naming(family: Family, entry: Entry, names: [Text]) -> Script {
     :arrival => milestones.arrival(one, other)
     :wedding => milestones.wedding(one, other, nth)
     :birth => milestones.birth(one, other, nth)
+    :death(id) if family.last_address(id) != :home =>
+      milestones.distant_death(one, roles[roles.size - 1])
     :death(_) => milestones.death(one, roles[roles.size - 1], nth)
     :parting => milestones.parting(one, other)
     :quarrel => milestones.quarrel(one, other)

@@ -32,3 +32,21 @@ test "a swayed decision remembers what would have happened" {
     == "Edith bought a pear sapling, took it for dead, and threw it out."
   expect had_the_moss_slept(family, family.entry(1946)) is none
 }
+
+test "someone who had left home isn't mourned as if their chair were still warm" {
+  var distant = 0
+  for house in 1..=100 {
+    family = replay(house, [false; 45]).family
+    for entry in family.chronicle {
+      :death(id) = entry.event else continue
+      is_distant = true_script(family, entry).chronicle.starts_with("Word came")
+      has_left = family.chronicle.any(
+        it => it.is_about(id) and (it.event is :parting | :quarrel or it.mind() is not none)
+      )
+      if is_distant { distant += 1 }
+      expect has_left or not is_distant
+    }
+  }
+
+  expect distant > 0
+}
