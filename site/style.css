@@ -50,6 +50,12 @@ button { font-size: 1.0625rem }
 .panel footer { display: flex; gap: 0.75rem; margin-top: 0.5rem }
 .panel footer button { flex: 1; height: 3rem }
 
+.panel footer kbd { border-color: currentColor; background: none; color: inherit; opacity: 0.8 }
+
+@media (hover: none) {
+  .panel footer kbd { display: none }
+}
+
 .portrait { display: block; width: 100%; height: auto; aspect-ratio: 1; border-radius: 8px }
 
 @keyframes appear { from { opacity: 0; translate: 0 0.3rem } }

@@ -1,7 +1,10 @@
 // The Moss on the Sill. This file has the page's frame, and picks the panel for each screen.
 import icons { Icon }
 import widgets/dialog
+import widgets/tooltips
 import ./session
+import ./sound
+import ./views/controls { hear_key }
 import ./views/panels { Asleep, LastSleep, Omen, Scene, Title }
 import ./views/gauges { Timeline, WakingsLeft }
 import ./views/ending { Ending }
@@ -23,25 +26,50 @@ action ask_to_leave() {
   }
 }
 
+// Each new screen is read from the top, which on a phone may have been scrolled away.
+task return_to_top {
+  restart on session.screen
+
+  await next_draw()
+  if session.screen != :title { Window.focus("panel") }
+  Window.scroll_to("top")
+}
+
 view Page() {
-  <div class="page dark">
-    <header>
-      <h1>"The Moss on the Sill"</h1>
-      if session.screen is not (:title | :memoir) {
-        <WakingsLeft/>
-        <button
-          class="ghost icon"
-          aria-label="Start over"
-          title="Start over"
-          on.click={ask_to_leave()}
-        >
-          <Icon name={icons.door_open}/>
-        </button>
-      }
-    </header>
+  <div id="top" class="page dark" on.keydown={hear_key(event)}>
+    <Header/>
     if session.screen == :memoir { <Ending life={session.life}/> } else { <Game/> }
     <dialog.ConfirmDialog/>
+    <tooltips.Tooltips/>
   </div>
+}
+
+view Header() {
+  live is_playing = session.screen is not (:title | :memoir)
+  live sound_label = if sound.is_muted { "Turn the sound on" } else { "Turn the sound off" }
+
+  <header>
+    <h1>"The Moss on the Sill"</h1>
+    if @is_playing { <WakingsLeft/> }
+    <button
+      class="ghost icon"
+      aria-label={@sound_label}
+      data-tip={@sound_label}
+      on.click={sound.toggle()}
+    >
+      <Icon name={if sound.is_muted { icons.volume_x } else { icons.volume_2 }}/>
+    </button>
+    if @is_playing {
+      <button
+        class="ghost icon"
+        aria-label="Start over"
+        data-tip="Start over"
+        on.click={ask_to_leave()}
+      >
+        <Icon name={icons.door_open}/>
+      </button>
+    }
+  </header>
 }
 
 view Game() {

@@ -52,15 +52,18 @@ pub fn leave_the_house() {
   @saved.set(Saved {})
 }
 
-pub fn make(move: Move) {
-  if not @is_ready { return }
+// Returns false if the move doesn't belong on this screen, or comes too soon after the last.
+pub fn make(move: Move) -> Bool {
+  if not @is_ready { return false }
   (seen, before, from) = (@progress, @screen, @year)
   @saved.change(it => {
     // If another tab has just moved on, this move was meant for a screen that has gone.
     if it.progress == seen and edit it.progress is some(progress) { progress.make(move, before) }
   })
 
-  if @screen != before { pause(from) }
+  if @screen == before { return false }
+  pause(from)
+  true
 }
 
 action pause(from: Int) {

@@ -3,7 +3,7 @@ import ../rules/memory { Sighting }
 import ../session
 import ../words/musings { Conclusion, Musing, musings }
 import ../words/nicknames { nickname }
-import ./panels { MoveButton }
+import ./controls { MoveButton }
 import ./portrait { Portrait }
 
 pub view Musings() {

@@ -1,10 +1,11 @@
 // The words and buttons beside the picture, one view for each screen.
 import ../rules/event { Entry }
 import ../rules/family { last_year }
-import ../rules/progress { House, Move }
+import ../rules/progress { House }
 import ../session
 import ../words/script { Season, Splash }
 import ../words/telling { true_script }
+import ./controls { MoveButton }
 import ./portrait { Portrait }
 
 pub view Title() {
@@ -15,7 +16,7 @@ pub view Title() {
     "You are a patch of moss on a kitchen windowsill. Dry, you can wait for years. Wet, you turn green in moments, and see the room."
   </p>
   <p>
-    "You'll feel some thirty splashes coming, and can wake for only twelve. Someone who notices you may think again. And you know people only by their faces, which run in families."
+    "You'll feel about thirty-five splashes coming, and can wake for only twelve. Someone who notices you may think again. And you know people only by their faces, which run in families."
   </p>
   <form class="begin" on.submit={if @house is some(house) { session.begin(house) }}>
     <label>
@@ -97,14 +98,4 @@ pub view LastSleep() {
     "I have been thinking it all over, and I believe that I understood nearly everything. It's time that I set it down."
   </p>
   <footer><MoveButton move={:go_on} label="Read the memoir"/></footer>
-}
-
-pub view MoveButton(move: Move, label: Str) {
-  <button
-    class.primary={move != :sleep}
-    disabled={not session.is_ready}
-    on.click={session.make(move)}
-  >
-    {label}
-  </button>
 }
