@@ -63,7 +63,7 @@ button { font-size: 1.0625rem }
 @media (max-width: 54rem) {
   .game { grid-template-columns: minmax(0, 1fr); grid-template-rows: none }
   .panel { grid-area: auto; min-height: 20rem }
-  .page > header { min-height: 3.25rem; column-gap: 0.25rem }
+  .page > header { min-height: 3.25rem; padding-top: 0.4rem; column-gap: 0.25rem }
   .page > header h1 { font-size: 1.2rem }
 }
 

@@ -8,7 +8,7 @@ import ./views/controls { hear_key }
 import ./views/panels { Asleep, LastSleep, Omen, Scene, Title }
 import ./views/gauges { Timeline, WakingsLeft }
 import ./views/ending { Ending }
-import ./views/musings { Acquaintances, Musings }
+import ./views/musings { Acquaintances, Foretaste, Musings }
 import ./views/window { Picture }
 
 action ask_to_leave() {
@@ -91,6 +91,6 @@ view Game() {
         }
       }
     </section>
-    if session.screen != :title { <Acquaintances/> }
+    if session.screen == :title { <Foretaste/> } else { <Acquaintances/> }
   </main>
 }

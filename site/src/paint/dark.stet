@@ -2,7 +2,7 @@
 import browser
 import ../words/script { Season }
 import ./brush { Pen, disc, fraction, glow, height, oval, placed, ring, scatter, wash, width }
-import ./color { Color, mix }
+import ./color { Color, css, mix }
 
 pub table dusk(season: Season) -> Color {
   :spring => 0x35574d
@@ -14,10 +14,24 @@ pub table dusk(season: Season) -> Color {
 pub fn paint_dark(pen: Pen, tint: Color, clock: F64) {
   wash(pen, mix(tint, 0x08080c, 0.72), tint, 0.0, 0.0, width, height)
   glow(pen, mix(tint, 0xffe9b8, 0.6), 480.0, 470.0, 470.0, 0.4)
+  paint_sunbeams(pen, clock)
   for i in 0..16 {
     x = width * scatter(i, 11) + 26.0 * (clock * 0.13 + F64(i)).sin()
     y = 470.0 * scatter(i, 12) + 14.0 * (clock * 0.17 + F64(i * 2)).cos()
     disc(pen, 0xffeec9, x, y, 16.0 + 44.0 * scatter(i, 13), opacity: 0.018 + 0.03 * scatter(i, 14))
+  }
+}
+
+// The light through the panes swings slowly, and quickly when the years are going by.
+fn paint_sunbeams(pen: Pen, clock: F64) {
+  slant = 230.0 * (clock * 0.22 + 0.9).sin()
+  fade = pen.create_linear_gradient(0, 0, 0, height)
+  fade.add_color_stop(0, css(0xffeec9, opacity: 0.11))
+  fade.add_color_stop(1, css(0xffeec9, opacity: 0.0))
+  pen.fill_style = fade
+  for pane in [-1.0, 0.0, 1.0] {
+    (top, bottom) = (480.0 + 130.0 * pane - slant, 480.0 + 250.0 * pane + slant * 0.4)
+    pen.fill(Path2D("M{top - 52.0} 0 h104 L{bottom + 100.0} {height} h-200 Z"), :nonzero)
   }
 }
 

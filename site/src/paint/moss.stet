@@ -56,16 +56,15 @@ fn paint_row(pen: Pen, row: Int, swell: F64, wetness: F64, clock: F64) {
 // A dry leaf is a thin hook, and a wet one is a straight blade.
 fn paint_shoot(pen: Pen, open: F64, light: F64, seed: Int) {
   color = mix(mix(0x4d381d, 0xb59660, light), mix(0x2a6118, 0xb4dc4a, light), open)
-  disc(pen, mix(color, 0x1e170c, 0.55), 0.0, 0.0, between(5.6, 4.5, open))
+  disc(pen, mix(color, 0x1e170c, 0.5), 0.0, 0.0, 4.5)
   pen.fill_style = css(color)
   pen.begin_path()
   for leaf in 0..leaves {
-    angle = tau * F64(leaf) / F64(leaves)
-    length = between(4.5 + 4.0 * scatter(seed, 60 + leaf), 10.5, open)
-    (tip_x, tip_y) = spoke(angle + between(1.5, 0.08, open), length)
-    (outer_x, outer_y) =
-      spoke(angle + between(0.3, -0.42, open), length * between(1.35, 0.62, open))
-    (inner_x, inner_y) = spoke(angle + between(0.5, 0.42, open), length * between(0.85, 0.62, open))
+    angle = tau * F64(leaf) / F64(leaves) + 1.5 * (1.0 - open) * scatter(seed, 70 + leaf)
+    length = between(4.0 + 7.0 * scatter(seed, 60 + leaf), 10.5, open)
+    (tip_x, tip_y) = spoke(angle + between(1.1, 0.08, open), length)
+    (outer_x, outer_y) = spoke(angle + between(0.2, -0.42, open), length * between(1.1, 0.62, open))
+    (inner_x, inner_y) = spoke(angle + between(0.5, 0.42, open), length * between(0.8, 0.62, open))
     pen.move_to(0, 0)
     pen.quadratic_curve_to(outer_x, outer_y, tip_x, tip_y)
     pen.quadratic_curve_to(inner_x, inner_y, 0, 0)

@@ -45,6 +45,8 @@ fn Motion.take_cue(edit self, cue: Cue) {
   @cue_seconds = 0.0
   if cue is :omen(splash, _) {
     @drop = Drop { splash }
+  } else if cue == :basking {
+    @drop = Drop { splash: :rain }
   } else if edit @drop is some(drop) and drop.fall is none {
     drop.fall = Fall { is_hit: cue == :awake }
   }

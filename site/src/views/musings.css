@@ -20,3 +20,7 @@ figcaption { color: var(--faded); font-size: 0.72rem; line-height: 1.5 }
 .acquaintances li { display: flex; flex-direction: column-reverse; justify-content: end; gap: 0.2rem; padding: 0.3rem 0.5rem 0.15rem; border-radius: var(--radius); background: var(--bark) }
 .acquaintances h3 { color: var(--green); font-size: 0.95rem }
 .faces { display: flex; flex-wrap: wrap; gap: 0.25rem }
+
+.foretaste { --face: 5rem; display: flex; flex-wrap: wrap; align-items: center; align-self: start; justify-content: center; gap: 0.5rem 1.5rem; padding-top: 0.75rem }
+.foretaste .faces { gap: 0.6rem }
+.foretaste p { max-width: 21rem; padding-bottom: 1rem; color: var(--green); font-size: 1.2rem; font-style: italic }

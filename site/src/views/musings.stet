@@ -1,5 +1,5 @@
 // The moss's guesses, and everyone whom it believes that it knows.
-import ../rules/memory { Sighting }
+import ../rules/face { Features, Look }
 import ../session
 import ../words/musings { Conclusion, Musing, musings }
 import ../words/nicknames { nickname }
@@ -24,12 +24,12 @@ table verdict(conclusion: Conclusion) -> Str {
 view Thought(musing: Musing) {
   <li class={musing.conclusion.name}>
     <div class="pair">
-      <Dated sighting={musing.face}/>
+      <Dated year={musing.face.year} look={musing.face.look}/>
       if musing.likeness is some(likeness) {
         <span>
           if musing.conclusion == :met { "≠" } else { "=" }
         </span>
-        <Dated sighting={likeness}/>
+        <Dated year={likeness.year} look={likeness.look}/>
       }
     </div>
     <div>
@@ -39,8 +39,8 @@ view Thought(musing: Musing) {
   </li>
 }
 
-view Dated(sighting: Sighting) {
-  <figure><Portrait look={sighting.look}/><figcaption>"{sighting.year}"</figcaption></figure>
+view Dated(year: Int, look: Look) {
+  <figure><Portrait look={look}/><figcaption>"{year}"</figcaption></figure>
 }
 
 pub view Acquaintances() {
@@ -56,12 +56,36 @@ pub view Acquaintances() {
         <li>
           <div class="faces">
             for sighting in @memory.seen_as(figure) key sighting.year {
-              <Dated sighting={sighting}/>
+              <Dated year={sighting.year} look={sighting.look}/>
             }
           </div>
           <h3>{nickname(@memory, figure)}</h3>
         </li>
       }
     </ul>
+  </section>
+}
+
+const mother = Features {
+  skin: 0,
+  hair: :copper,
+  curl: :wavy,
+  eyes: :green,
+  nose: :button,
+  has_freckles: true,
+}
+
+const daughter = Features { ..mother, nose: :long }
+const granddaughter = Features { ..daughter, eyes: :hazel }
+
+// The first screen shows the sort of mistake that's in store.
+pub view Foretaste() {
+  <section class="foretaste">
+    <div class="faces">
+      for (year, features) in [(1948, mother), (1977, daughter), (2009, granddaughter)] key year {
+        <Dated year={year} look={Look { sex: :female, age: :grown, features }}/>
+      }
+    </div>
+    <p>"“Dear old Copper. Sixty years I've known her, and she hasn't aged a day.”"</p>
   </section>
 }

@@ -3,7 +3,7 @@
 .begin { display: flex; flex-direction: row; align-items: end; gap: 0.75rem; margin-top: 0.5rem }
 .begin label { flex: 0 0 7.5rem }
 .begin input { height: 3rem; font-size: 1.15rem }
-.begin button { flex: 1; height: 3rem }
+.begin button { flex: 1; align-self: end; height: 3rem }
 
 .omen { min-height: 4.5em; font-size: 1.25rem; font-style: italic; line-height: 1.5 }
 .asleep { margin-top: 4rem; color: var(--faded); font-size: 1.25rem; font-style: italic }

@@ -86,6 +86,11 @@ pub view Scene(entry: Entry) {
       </li>
     }
   </ol>
+  if session.life.wakings.size == 1 {
+    <p class="hint">
+      "You can follow their words. To the moss, even their names are only weather."
+    </p>
+  }
   <footer><MoveButton move={:go_on} label="Who were they?"/></footer>
 }
 

@@ -8,9 +8,10 @@ fn paint(canvas: HTMLCanvasElement, look: Look) {
   paint_portrait(pen, look)
 }
 
-// A portrait is painted once, so give it a new key to show another face.
+// A portrait is painted once, so its key replaces it if the face changes.
 pub view Portrait(look: Look) {
   <canvas
+    key={look}
     class="portrait"
     width="120"
     height="120"
