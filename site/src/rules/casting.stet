@@ -27,9 +27,9 @@ pub fn companion(family: Family, id: Id) -> Id? {
     else others.last()
 }
 
-pub fn parent_at_home(family: Family, child: Id) -> Id? {
-  mother = try family.people[child].mother
-  adults(family).first_where(id => id == mother or id == family.spouse_of(mother))
+pub fn parents_at_home(family: Family, child: Id) -> List<Id> {
+  mother = family.people[child].mother else return []
+  adults(family).filter(id => id == mother or id == family.spouse_of(mother))
 }
 
 // These people, and then other grown ones up to this size.

@@ -90,6 +90,9 @@ pub fn Entry.answer_to(self, matter: Matter) -> Bool? {
 pub fn Entry.with_green_moss(self) -> Entry {
   claim if @mind() == :torn { result.mind() == :swayed } else { identical(result, self) }
   claim identical(result, Entry { ..self, event: result.event })
+  claim every matter: Matter {
+    (result.answer_to(matter) is none) == (@answer_to(matter) is none)
+  }
 
   match @event {
     :crossroads(Decision { matter, mind: :torn }) => Entry {

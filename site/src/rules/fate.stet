@@ -143,7 +143,7 @@ fn wedding(family: Family, edit dice: Rng) -> Entry? {
   asked = try family.decisions(:proposal).first_where(entry => entry.is_about(bride))
   if asked.answer_to(:proposal) == false and family.year() < asked.year + 5 { return none }
   groom = outsider(family, :male, family.people[bride].born - dice.between(0, 4), edit dice)
-  cast = circle(family, [bride, family.people.size], 4)
+  cast = [bride, family.people.size] + casting.parents_at_home(family, bride)
   happening(family, :wedding, cast, newcomers: [groom])
 }
 
@@ -174,7 +174,7 @@ fn leaving_home(family: Family, edit dice: Rng) -> Entry? {
   earliest = dice.between(18, 23)
   child =
     try family.at_home().first_where(id => age(family, id) >= earliest and may_leave(family, id))
-  parent = try casting.parent_at_home(family, child)
+  parent = try casting.parents_at_home(family, child).first()
   match dice.below(3) {
     0 if family.year_of(:quarrel) is none => happening(family, :quarrel, [child, parent])
     0 | 1 if family.decisions(:scholarship).is_empty() =>

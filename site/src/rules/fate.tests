@@ -85,6 +85,10 @@ test "decisions have their consequences" (house: u16, greens: u16) {
       expect soon.any(later => later.event == :wedding) == is_yes
     }
 
+    if entry.event == :wedding and family.people[entry.cast[0]].mother is some(mother) {
+      expect entry.cast.has(mother) == ((family.year_of(:death(mother)) else 9999) > entry.year)
+    }
+
     if entry.answer_to(:cough) is some(saw_doctor) {
       died = family.year_of(:death(entry.cast[0])) else 9999
       expect (died > entry.year + 6) == saw_doctor

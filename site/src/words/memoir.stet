@@ -88,6 +88,12 @@ fn record(life: Life, entry: Entry) -> Record {
 }
 
 fn influence(life: Life, entry: Entry) -> Text? {
+  if entry.event is :death(id) {
+    cough =
+      try life.family.chronicle.first_where(it => it.is_about(id) and it.answer_to(:cough) == false)
+    return "It had begun with that cough, in {cough.year}."
+  }
+
   if had_the_moss_slept(life.family, entry) is some(otherwise) {
     return "The moss did that. Had it slept: “{otherwise}”"
   }

@@ -71,3 +71,12 @@ test "every event is in the chronicle once, and no real name is in the memoir" (
     expect not life.family.people.any(person => passage.memoir.contains(person.name))
   }
 }
+
+test "a cough that's ignored is remembered at the death, and one that's seen to isn't fatal" {
+  ignored = passages(house_seven([]))
+    .flat_map(passage => passage.records)
+    .filter(it => it.text.contains("died"))
+  expect ignored.map(it => it.influence) == [none, none, "It had begun with that cough, in 2017."]
+  expect ignored[2].text == "Martin died, aged 64."
+  expect not house_seven([2017]).family.has_died(4)
+}
