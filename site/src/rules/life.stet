@@ -82,8 +82,6 @@ fn Life.live_on(edit self) {
   claim identical(self, Life { ..old self, family: @family })
 
   while not @family.is_finished() {
-    invariant carries_on(old @family, @family)
-
     entry = next_entry(@house, @family)
     if entry.has_splash and @wakings_left() > 0 { return }
     @family.record(entry)

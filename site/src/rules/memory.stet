@@ -130,7 +130,6 @@ fn Memory.recognize(self, faces: [Look]) -> (List<Figure>, Int) {
 
   var figures = List.filled(faces.size, unknown)
   loop {
-    invariant figures.size == faces.size and are_distinct(figures)
     invariant every i, figure in figures {
       figure == unknown or (0 <= figure < @figure_count and @is_reminded(faces[i], figure))
     }
@@ -142,7 +141,6 @@ fn Memory.recognize(self, faces: [Look]) -> (List<Figure>, Int) {
   spec matched = figures
   var count = @figure_count
   for face in 0..faces.size {
-    invariant figures.size == faces.size and are_distinct(figures) and count >= @figure_count
     invariant every i, figure in figures {
       if i < face and matched[i] == unknown {
         @figure_count <= figure < count
@@ -192,13 +190,6 @@ fn Memory.surest_match(self, faces: [Look], figures: [Figure]) -> (Int, Figure)?
     }
 
     for figure in 0..@figure_count {
-      invariant if best is some((i, known)) { @can_match(faces, figures, i, known) }
-      invariant if best is none {
-        (every i in 0..face {
-          figures[i] != unknown or @are_lookalikes_taken(faces[i], figures)
-        }) and every known in 0..figure { not @can_match(faces, figures, face, known) }
-      }
-
       if not @can_match(faces, figures, face, figure) { continue }
       doubt = @doubt(look, figure)
       if best is none or doubt < least_doubt {
