@@ -41,3 +41,35 @@ test "a double click answers only one splash" {
   wait(5s)
   expect tab.is_visible("Awake, and green") and tab.is_visible("11 wakings left")
 }
+
+test "the timeline marks each splash at its year, and none that's still to come" {
+  tab = settle_in()
+  playing.restore(tab, [false; 10] + [true], :watching)
+  track = tab.bounding_box(css(".track"))
+  years = tab.bounding_boxes(css(".track i"))
+    .map(mark => 1946.0 + (79.0 * (mark.x + mark.width / 2.0 - track.x) / track.width).round())
+  expect years
+    == [1946.0, 1947.0, 1949.0, 1952.0, 1955.0, 1956.0, 1959.0, 1962.0, 1965.0, 1968.0, 1969.0]
+
+  // After the twelfth waking, the family has already lived to the end.
+  playing.restore(tab, [true; 12], :watching)
+  expect tab.count(css(".track i")) == 12
+}
+
+test "the last splash says that it's the last" {
+  tab = settle_in()
+  expect not tab.is_visible("This is the last splash of all.")
+  playing.restore(tab, [false; 32], :feeling)
+  sleep_until(tab, 2025)
+  expect tab.is_visible("This is the last splash of all.")
+  playing.wake_through(tab)
+  expect tab.is_visible("Eighty years have passed")
+}
+
+test "each line has its speaker's face beside it" {
+  tab = settle_in()
+  press(tab, "Wake")
+  faces = [1, 2, 3].map(n => tab.attribute(css(".lines li:nth-child({n}) canvas"), "aria-label"))
+  harold = "A man with curly chestnut hair, brown eyes and a broad nose"
+  expect faces == [harold, "A woman with curly chestnut hair, blue eyes and a broad nose", harold]
+}

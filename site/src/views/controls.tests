@@ -54,3 +54,15 @@ test "no run of clicks, keys and reloads makes the page panic" {
   tab.run_random_steps(60)
   expect tab.is_visible("The Moss on the Sill")
 }
+
+test "holding a key down answers only one splash" {
+  tab = settle_in()
+  tab.key_down("s")
+  for _ in 0..2 {
+    wait(3s)
+    tab.key_repeat("s")
+  }
+
+  tab.key_up("s")
+  expect when(tab) == "Spring 1947"
+}

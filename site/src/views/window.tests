@@ -44,3 +44,15 @@ test "a piano that the moss saved is still there years later, and one that was s
     tab.close()
   }
 }
+
+test "the picture is of the latest waking" {
+  tab = settle_in()
+
+  // In 1946 there's wallpaper between Edith and Harold. In 1949 her pink forehead is there.
+  for (answers, is_face) in [([true][..], false), ([true, false, true][..], true)] {
+    playing.restore(tab, answers, :watching)
+    test_tabs.wait(4s)
+    (red, green, _) = playing.color_at(tab, 490.0, 222.0)
+    expect (red - green > 30) == is_face
+  }
+}
