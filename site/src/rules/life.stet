@@ -19,20 +19,39 @@ pub type Life {
   // Each waking is later than the one before.
   claim every i in 1..@wakings.size { @wakings[i - 1] < @wakings[i] }
   claim every year in @wakings { year < @family.year() }
+  // The family is never left waiting for a moss that can't wake.
+  claim @wakings.size < 12 or @family.chronicle.size == 80
+  // And while the moss can wake, what it's waiting for is a splash.
+  claim @family.chronicle.size == 80 or next_entry(@house, @family).has_splash
   // The moss sees nothing, and sways nobody, while it's asleep.
   claim every sighting in @memory.sightings { @wakings.has(sighting.year) }
   claim every entry in @family.chronicle { entry.mind() != :swayed or @wakings.has(entry.year) }
 
 pub fn Life.new(house: Int) -> Life {
-  var life = Life { house, family: Family(), wakings: [], memory: Memory() }
-  life.live_on()
-  life
+  claim result.house == house and result.wakings.is_empty() and splash_count(result.family) == 0
+
+  var family = Family()
+  live_on(house, edit family, can_wake: true)
+  Life { house, family, wakings: [], memory: Memory() }
 }
 
 // Each answer is true for waking, and false for sleeping on.
 pub fn replay(house: Int, answers: [Bool]) -> Life {
+  // Until the twelfth waking, no splash goes by without an answer.
+  claim result.wakings.size == 12 or splash_count(result.family) <= answers.size
+
+  // Every answer counts, until the wakings or the years run out.
+  claim if result.family.chronicle.size < 80 {
+    splash_count(result.family) == answers.size and result.wakings.size == answers.count(it => it)
+  }
+
   var life = Life(house)
-  for is_waking in answers {
+  for at, is_waking in answers {
+    invariant life.wakings.size == 12 or splash_count(life.family) <= at
+    invariant if life.family.chronicle.size < 80 {
+      splash_count(life.family) == at and life.wakings.size == answers[..at].count(it => it)
+    }
+
     if is_waking { life.wake() } else { life.sleep() }
   }
 
@@ -43,17 +62,19 @@ pub fn Life.wakings_left(self) -> Int { most_wakings - @wakings.size }
 
 // What's about to happen when the next splash falls, or none if the moss has had its last.
 pub fn Life.approaching(self) -> Entry? {
-  claim (result is none) == (@family.is_finished() or @wakings.size == 12)
+  claim (result is none) == (@family.chronicle.size == 80 or @wakings.size == 12)
+  claim if result is some(entry) { entry.has_splash }
 
   if @family.is_finished() or @wakings_left() == 0 { return none }
   next_entry(@house, @family)
 }
 
 pub fn Life.wake(edit self) {
-  claim carries_on(old @family, @family)
+  claim carries_on(old @family, @family) and @house == old @house
   claim match (old self).approaching() {
     some(entry) => @wakings == old @wakings + [entry.year]
       and @family.chronicle.get((old @family).chronicle.size) == entry.with_green_moss()
+      and (splash_count(@family) == splash_count(old @family) + 1 or @wakings.size == 12)
     none => identical(self, old self)
   }
 
@@ -61,32 +82,41 @@ pub fn Life.wake(edit self) {
   @family.record(entry)
   @wakings.push(entry.year)
   @memory.observe(entry.year, faces_at(@family, entry))
-  @live_on()
+  live_on(@house, edit @family, can_wake: @wakings.size < most_wakings)
 }
 
 pub fn Life.sleep(edit self) {
-  claim carries_on(old @family, @family)
+  claim carries_on(old @family, @family) and @house == old @house
   claim @wakings == old @wakings and identical(@memory, old @memory)
   claim match (old self).approaching() {
     some(entry) => @family.chronicle.get((old @family).chronicle.size) == entry
+      and splash_count(@family) == splash_count(old @family) + 1
     none => identical(self, old self)
   }
 
   @family.record(@approaching() else return)
-  @live_on()
+  live_on(@house, edit @family, can_wake: true)
 }
 
 // Lives through the years up to the next splash, or to the end if the moss has no wakings left.
-fn Life.live_on(edit self) {
-  claim carries_on(old @family, @family)
-  claim identical(self, Life { ..old self, family: @family })
+fn live_on(house: Int, edit family: Family, can_wake: Bool) {
+  claim carries_on(old family, family)
+  claim every i in (old family).chronicle.size..family.chronicle.size {
+    family.chronicle[i].mind() != :swayed
+  }
 
-  while not @family.is_finished() {
-    entry = next_entry(@house, @family)
-    if entry.has_splash and @wakings_left() > 0 { return }
-    @family.record(entry)
+  // It stops at the very next splash, and at nothing else.
+  claim family.chronicle.size == 80 or (can_wake and next_entry(house, family).has_splash)
+  claim if can_wake { splash_count(family) == splash_count(old family) }
+
+  while not family.is_finished() {
+    entry = next_entry(house, family)
+    if entry.has_splash and can_wake { return }
+    family.record(entry)
   }
 }
+
+spec fn splash_count(family: Family) -> Int { family.chronicle.count(entry => entry.has_splash) }
 
 // Nothing that has happened is undone, and nobody's name, birth or features are changed.
 spec fn carries_on(before: Family, after: Family) -> Bool {

@@ -1,3 +1,5 @@
+import ./progress { House }
+import ./samples { drawn_answers }
 import ./verdict
 
 fn played(house: Int, wakes_for: fn(Entry) -> Bool) -> Life {
@@ -15,6 +17,36 @@ test "a thirteenth waking does nothing, and the family lives on to the end" {
   expect life.wakings.size == 12 and life.wakings_left() == 0
   expect life.family.chronicle.size == 80
   expect life == replay(7, [true; 12])
+}
+
+test "the nth answer goes to the nth splash, until twelve have woken the moss" (
+  house: House,
+  seed: u32,
+) {
+  answers = drawn_answers(seed)
+  var family = Family(), offered = List<Entry>(), wakings = List<Int>()
+  for year in 1946..=2025 {
+    if family.is_finished() { panic("the years ran out early") }
+    var entry = next_entry(house, family)
+    if entry.has_splash and wakings.size < 12 {
+      offered.push(entry)
+      if answers[offered.size - 1] {
+        wakings.push(year)
+        entry = entry.with_green_moss()
+      }
+    }
+
+    family.record(entry)
+  }
+
+  var life = Life(house)
+  for n, entry in offered {
+    expect life.approaching() == entry
+    if answers[n] { life.wake() } else { life.sleep() }
+  }
+
+  expect life.approaching() is none and life.family == family and life.wakings == wakings
+  expect replay(house, answers) == life
 }
 
 test "a moss that never wakes knows nobody" {

@@ -1,4 +1,5 @@
-// These are the faces and the house that several files' tests share.
+// These are the faces, the house and the answers that several files' tests share.
+import random
 import ./face { Age, Features, Look }
 import ./life { Life }
 
@@ -34,4 +35,12 @@ pub fn house_seven(wakings: [Int], until: Int = 2025) -> Life {
   }
 
   life
+}
+
+// An answer for every splash that a house could have. Generated Bools would nearly always spend the
+// twelve wakings early, so some of these players are sparing, and still awake in 2025.
+pub fn drawn_answers(seed: Int) -> List<Bool> {
+  var dice = random.new(seed)
+  eagerness = 0.1 + 0.5 * dice.float()
+  List.filled_by(80, _ => dice.chance(eagerness))
 }
