@@ -32,11 +32,32 @@ pub table age_at(years: Int) -> Age {
   else    => :old
 }
 
-pub fn resembles(a: Look, b: Look) -> Bool { difference(a, b) <= close_enough }
+pub fn resembles(a: Look, b: Look) -> Bool {
+  claim result == (difference(a, b) <= 4)
+
+  // A baby resembles every other baby, and nobody else.
+  claim if a.age == :baby or b.age == :baby { result == (a.age == b.age) }
+
+  // From childhood on, everyone resembles themselves at any age.
+  claim if a.age != :baby and b.age != :baby and a.sex == b.sex and a.features == b.features {
+    result
+  }
+
+  // Nobody older is taken for the other sex, or for someone who differs in two plain ways.
+  claim if result and a.age != :baby { a.sex == b.sex and plain_differences(a, b) <= 1 }
+
+  difference(a, b) <= close_enough
+}
 
 pub fn difference(a: Look, b: Look) -> Int {
   claim result >= 0
   claim if a == b { result == 0 }
+  spec skin_gap = max(a.features.skin, b.features.skin) - min(a.features.skin, b.features.skin)
+  claim if a.age == :baby and b.age == :baby { result == skin_gap }
+  claim if a.age != :baby and b.age != :baby and a.sex == b.sex {
+    aging = if a.age == b.age { 0 } else if a.age == :child or b.age == :child { 4 } else { 1 }
+    result == skin_gap + aging + 3 * plain_differences(a, b)
+  }
 
   shades = (a.features.skin - b.features.skin).abs()
 
@@ -44,6 +65,19 @@ pub fn difference(a: Look, b: Look) -> Int {
   if a.age == :baby and b.age == :baby { return shades }
   if a.sex != b.sex { return nothing_alike }
   shades + age_gap(a.age, b.age) + feature_weight * unshared_features(a, b)
+}
+
+// How many features a player could tell two portraits apart by. Gray hair hides its color.
+spec fn plain_differences(a: Look, b: Look) -> Int {
+  (first, second) = (a.features, b.features)
+  are_shared = [
+    first.hair == second.hair or a.age == :old or b.age == :old,
+    first.curl == second.curl,
+    first.eyes == second.eyes,
+    first.nose == second.nose,
+    first.has_freckles == second.has_freckles,
+  ]
+  are_shared.count(is_shared => not is_shared)
 }
 
 table age_gap(a: Age, b: Age) -> Int {

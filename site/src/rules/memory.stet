@@ -45,6 +45,8 @@ pub fn Memory.first_sighting(self, figure: Figure) -> Sighting {
 
 // Whether this face resembles any that the moss has put down to this figure.
 pub fn Memory.is_reminded(self, face: Look, figure: Figure) -> Bool {
+  claim result == any seen in @sightings { seen.figure == figure and resembles(seen.look, face) }
+
   @sightings.any(s => s.figure == figure and resembles(s.look, face))
 }
 
@@ -102,14 +104,20 @@ spec fn is_fair(before: Sighting, after: Sighting, faces: [Look], figures: [Figu
       any b, rival in faces {
         figures[a] == before.figure
           and figures[b] == after.figure
-          and is_evidence(before.look, supposed, rival)
+          and looks_more_like(before.look, supposed, rival)
       }
     })
 }
 
 // Evidence is two people side by side: the one whom a remembered face was taken for, and a rival
-// who looks more like it.
+// who looks more like it. The claims say so by this, and never by the code's `is_evidence`, so that
+// a slip there can't change what they mean.
+spec fn looks_more_like(remembered: Look, supposed: Look, rival: Look) -> Bool {
+  difference(remembered, supposed) > difference(remembered, rival) and resembles(remembered, rival)
+}
+
 fn is_evidence(remembered: Look, supposed: Look, rival: Look) -> Bool {
+  claim result == looks_more_like(remembered, supposed, rival)
   claim if result { supposed != rival and resembles(remembered, rival) }
 
   resembles(remembered, rival) and difference(remembered, rival) < difference(remembered, supposed)
@@ -246,7 +254,7 @@ fn better_guess(all: [Sighting], sighting: Sighting, faces: [Look], figures: [Fi
     0 <= rival < faces.size
       and not was_seen(all, figures[rival], sighting.year)
       and any a, face in faces {
-        figures[a] == sighting.figure and is_evidence(sighting.look, face, faces[rival])
+        figures[a] == sighting.figure and looks_more_like(sighting.look, face, faces[rival])
       }
   }
 

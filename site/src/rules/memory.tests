@@ -1,3 +1,4 @@
+import ./face { Features }
 import ./samples { aged, daughter, mother, stranger }
 
 // Wakes once every ten years from 1950, and sees these faces.
@@ -38,6 +39,14 @@ test "seeing them together corrects it, and the mother keeps her name" {
 test "beside her mother, a daughter is known for the child that she was" {
   memory = after([[mother, aged(daughter, :child)], [daughter], [daughter, aged(mother, :old)]])
   expect guesses(memory) == [0, 1, 1, 1, 0]
+}
+
+test "a rival who is only as like the old face is no evidence" {
+  // The daughter is one feature away from each of the two who are seen together.
+  cousin = Look { ..mother, features: Features { ..mother.features, nose: :broad } }
+  memory = after([[mother], [daughter], [mother, cousin]])
+  expect guesses(memory) == [0, 0, 0, 1]
+  expect memory.sightings.all(s => s.corrections.is_empty())
 }
 
 test "of two figures that a face resembles, the closer wins" {
