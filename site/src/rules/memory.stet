@@ -258,6 +258,14 @@ fn better_guess(all: [Sighting], sighting: Sighting, faces: [Look], figures: [Fi
       }
   }
 
+  // No rival whose name was free is closer than the one that's chosen.
+  claim if result is some(rival) {
+    every b, other in faces {
+      was_seen(all, figures[b], sighting.year)
+        or not looks_more_like(sighting.look, faces[rival], other)
+    }
+  }
+
   if sighting.is_first { return none }
   supposed = faces[try figures.find(sighting.figure)]
   List
@@ -270,5 +278,7 @@ fn better_guess(all: [Sighting], sighting: Sighting, faces: [Look], figures: [Fi
 }
 
 fn was_seen(all: [Sighting], figure: Figure, year: Int) -> Bool {
+  claim result == any seen in all { seen.year == year and seen.figure == figure }
+
   all.any(sighting => sighting.year == year and sighting.figure == figure)
 }

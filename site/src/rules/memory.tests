@@ -49,6 +49,13 @@ test "a rival who is only as like the old face is no evidence" {
   expect memory.sightings.all(s => s.corrections.is_empty())
 }
 
+test "of two rivals, a correction goes to the closer, wherever she stands" {
+  // The sister differs from the daughter only by a shade of skin.
+  sister = Look { ..daughter, features: Features { ..daughter.features, skin: 2 } }
+  expect guesses(after([[mother], [daughter], [mother, sister, daughter]])) == [0, 2, 0, 1, 2]
+  expect guesses(after([[mother], [daughter], [mother, daughter, sister]])) == [0, 1, 0, 1, 2]
+}
+
 test "of two figures that a face resembles, the closer wins" {
   expect guesses(after([[mother, daughter], [daughter], [mother]])) == [0, 1, 1, 0]
 }
