@@ -78,7 +78,14 @@ pub fn Memory.observe(edit self, year: Int, faces: [Look]) {
 
   // Nothing that was seen is forgotten, and a guess stands until there's evidence against it.
   claim every i, before in old @sightings {
-    is_fair(before, @sightings[i], faces, @sightings[earlier..].map(s => s.figure))
+    is_fair(before, @sightings[i], faces, @figures_from(earlier))
+  }
+
+  claim every i, before in old @sightings { is_owned_up_to(before, @sightings[i], year) }
+
+  // And evidence does bring a correction, to whoever is closest, since none is left unheeded.
+  claim every i in 0..earlier {
+    is_settled(@sightings[..earlier], @sightings[i], faces, @figures_from(earlier))
   }
 
   (figures, count) = @recognize(faces)
@@ -96,10 +103,18 @@ pub fn Memory.observe(edit self, year: Int, faces: [Look]) {
   @figure_count = count
 }
 
+spec fn Memory.figures_from(self, start: Int) -> [Figure] {
+  require 0 <= start <= @sightings.size
+
+  @sightings[start..].map(s => s.figure)
+}
+
 // An old sighting stays as it was, unless two of these faces are evidence for its new figure.
 spec fn is_fair(before: Sighting, after: Sighting, faces: [Look], figures: [Figure]) -> Bool {
   after.year == before.year
     and after.look == before.look
+    and after.is_first == before.is_first
+    and (after.figure == before.figure or not before.is_first)
     and (after.figure == before.figure or any a, supposed in faces {
       any b, rival in faces {
         figures[a] == before.figure
@@ -107,6 +122,25 @@ spec fn is_fair(before: Sighting, after: Sighting, faces: [Look], figures: [Figu
           and looks_more_like(before.look, supposed, rival)
       }
     })
+}
+
+// A guess that changes is noted once, with what it was and what it became.
+spec fn is_owned_up_to(before: Sighting, after: Sighting, year: Int) -> Bool {
+  if after.figure == before.figure { return after.corrections == before.corrections }
+  after.corrections
+    == before.corrections + [Correction { year, from: before.figure, to: after.figure }]
+}
+
+// These faces are no evidence against this guess, unless it's for a name that someone else had in
+// that old scene. The face that a name was first given to needs no defense.
+spec fn is_settled(all: [Sighting], guess: Sighting, faces: [Look], figures: [Figure]) -> Bool {
+  guess.is_first or every a, supposed in faces {
+    every b, rival in faces {
+      if figures[a] == guess.figure and looks_more_like(guess.look, supposed, rival) {
+        was_seen(all, figures[b], guess.year)
+      }
+    }
+  }
 }
 
 // Evidence is two people side by side: the one whom a remembered face was taken for, and a rival
@@ -228,28 +262,102 @@ fn Memory.doubt(self, face: Look, figure: Figure) -> Int {
 
 // Goes back over the old sightings in the light of the faces that are now in the room.
 fn reconsidered(before: [Sighting], year: Int, faces: [Look], figures: [Figure]) -> List<Sighting> {
-  proved require nobody_is_doubled(before) and figures.size == faces.size
+  proved require nobody_is_doubled(before) and are_one_each(faces, figures)
   claim nobody_is_doubled(result) and result.size == before.size
   claim every i, after in result { is_fair(before[i], after, faces, figures) }
+  claim every i, after in result { is_owned_up_to(before[i], after, year) }
+  claim every after in result { is_settled(result, after, faces, figures) }
+  claim terminates
 
   var sightings = copy before
-  for at, sighting in before {
+
+  // One correction can free the name that another was waiting for.
+  while correct_in_turn(edit sightings, faces, figures) {
+    decreases total_misfit(sightings, faces, figures)
     invariant nobody_is_doubled(sightings) and sightings.size == before.size
     invariant every i, after in sightings {
-      if i < at { is_fair(before[i], after, faces, figures) } else { after == before[i] }
+      is_fair(before[i], after, faces, figures) and after.corrections == before[i].corrections
+    }
+  }
+
+  spec settled = sightings
+  for at, sighting in before {
+    invariant sightings.size == before.size
+    invariant every i, after in sightings {
+      after == Sighting { ..settled[i], corrections: after.corrections }
+        and if i < at { is_owned_up_to(before[i], after, year) } else { after == settled[i] }
     }
 
-    rival = better_guess(sightings, sighting, faces, figures) else continue
-    sightings[at].figure = figures[rival]
-    sightings[at].corrections.push(Correction { year, from: sighting.figure, to: figures[rival] })
+    (from, to) = (sighting.figure, sightings[at].figure)
+    if from != to {
+      sightings[at].corrections.push(Correction { year, from, to })
+    }
   }
 
   sightings
 }
 
+// Gives each guess a chance to change, and returns whether any did.
+fn correct_in_turn(edit sightings: List<Sighting>, faces: [Look], figures: [Figure]) -> Bool {
+  proved require nobody_is_doubled(sightings) and are_one_each(faces, figures)
+  claim nobody_is_doubled(sightings) and sightings.size == (old sightings).size
+  claim every i, before in old sightings {
+    is_fair(before, sightings[i], faces, figures) and sightings[i].corrections == before.corrections
+  }
+
+  claim result or every guess in sightings { is_settled(sightings, guess, faces, figures) }
+  spec misfit_before = total_misfit(old sightings, faces, figures)
+  claim if result { total_misfit(sightings, faces, figures) < misfit_before }
+
+  var has_changed = false
+  for at in 0..sightings.size {
+    invariant nobody_is_doubled(sightings) and sightings.size == (old sightings).size
+    invariant every i, before in old sightings {
+      sightings[i].corrections == before.corrections
+        and if i < at {
+          is_fair(before, sightings[i], faces, figures)
+        } else {
+          sightings[i] == before
+        }
+    }
+
+    invariant has_changed
+      or every i in 0..at { is_settled(sightings, sightings[i], faces, figures) }
+
+    invariant total_misfit(sightings, faces, figures)
+      <= misfit_before - if has_changed { 1 } else { 0 }
+
+    rival = better_guess(sightings, sightings[at], faces, figures) else continue
+    sightings[at].figure = figures[rival]
+    has_changed = true
+  }
+
+  has_changed
+}
+
+// How unlike the old faces are to those in the room whom they're taken for. Each correction lowers
+// it, which is why they come to an end.
+spec fn total_misfit(sightings: [Sighting], faces: [Look], figures: [Figure]) -> Int {
+  require figures.size == faces.size
+  claim result >= 0
+
+  sightings.sum(s => if figures.find(s.figure) is some(a) {
+    difference(s.look, faces[a])
+  } else {
+    0
+  })
+}
+
+spec fn are_one_each(faces: [Look], figures: [Figure]) -> Bool {
+  figures.size == faces.size and every i, a in figures {
+    every j, b in figures { i == j or a != b }
+  }
+}
+
 // Finds the face in the room that an old sighting looks most like, if the guess should change.
 fn better_guess(all: [Sighting], sighting: Sighting, faces: [Look], figures: [Figure]) -> Int? {
-  proved require figures.size == faces.size
+  proved require are_one_each(faces, figures)
+  claim (result is none) == is_settled(all, sighting, faces, figures)
   claim if result is some(rival) {
     0 <= rival < faces.size
       and not was_seen(all, figures[rival], sighting.year)

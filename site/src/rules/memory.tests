@@ -56,6 +56,15 @@ test "of two rivals, a correction goes to the closer, wherever she stands" {
   expect guesses(after([[mother], [daughter], [mother, daughter, sister]])) == [0, 1, 0, 1, 2]
 }
 
+test "a mistake is corrected even if another correction has to free the name first" {
+  // The daughter is taken for the mother, and her own little girl for the child that she was.
+  youngest = Look { ..daughter, features: Features { ..daughter.features, eyes: :hazel } }
+  (first, last) = ([mother, aged(daughter, :child)], [mother, daughter, youngest])
+  expect guesses(after([first, [daughter, aged(youngest, :child)]])) == [0, 1, 0, 1]
+  expect guesses(after([first, [aged(youngest, :child), daughter], last])) == [0, 1, 2, 1, 0, 1, 2]
+  expect guesses(after([first, [daughter, aged(youngest, :child)], last])) == [0, 1, 1, 2, 0, 1, 2]
+}
+
 test "of two figures that a face resembles, the closer wins" {
   expect guesses(after([[mother, daughter], [daughter], [mother]])) == [0, 1, 1, 0]
 }
