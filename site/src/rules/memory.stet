@@ -23,6 +23,15 @@ pub type Memory { pub readonly sightings: List<Sighting>, pub readonly figure_co
   claim every sighting in @sightings { 0 <= sighting.figure < @figure_count }
   // The moss never believes that someone stood beside themselves.
   claim nobody_is_doubled(@sightings)
+  // Each figure has one first sighting, and no more.
+  claim every figure in 0..@figure_count {
+    any sighting in @sightings { sighting.is_first and sighting.figure == figure }
+  }
+  claim every i, a in @sightings {
+    every j, b in @sightings {
+      i == j or not a.is_first or not b.is_first or a.figure != b.figure
+    }
+  }
 
 spec fn nobody_is_doubled(sightings: [Sighting]) -> Bool {
   every i, a in sightings {
@@ -40,6 +49,9 @@ pub fn Memory.seen_as(self, figure: Figure) -> List<Sighting> {
 }
 
 pub fn Memory.first_sighting(self, figure: Figure) -> Sighting {
+  require 0 <= figure < @figure_count
+  claim @sightings.has(result) and result.is_first and result.figure == figure
+
   @sightings.first_where(s => s.is_first and s.figure == figure) else panic("no such figure")
 }
 
@@ -75,6 +87,14 @@ pub fn Memory.observe(edit self, year: Int, faces: [Look]) {
       }
     }
   }
+
+  // A name is given to a face only when nobody known will do, and then belongs to that face.
+  claim every sighting in @sightings[earlier..] {
+    sighting.is_first == (sighting.figure >= old @figure_count) and sighting.corrections.is_empty()
+  }
+
+  // The closest match wins.
+  claim (old self).are_closest(faces, @figures_from(earlier))
 
   // Nothing that was seen is forgotten, and a guess stands until there's evidence against it.
   claim every i, before in old @sightings {
@@ -170,10 +190,43 @@ fn Memory.recognize(self, faces: [Look]) -> (List<Figure>, Int) {
     figure < @figure_count or @are_lookalikes_taken(faces[i], chosen)
   }
 
+  claim every figure in @figure_count..result.1 { chosen.has(figure) }
+  claim @are_closest(faces, chosen)
+
   var figures = List.filled(faces.size, unknown)
   loop {
     invariant every i, figure in figures {
       figure == unknown or (0 <= figure < @figure_count and @is_reminded(faces[i], figure))
+    }
+
+    invariant every i, figure in figures {
+      every j, other in faces {
+        every known in 0..@figure_count {
+          if figure != unknown and @can_match(faces, figures, j, known) {
+            @doubt(faces[i], figure) <= @doubt(other, known)
+          }
+        }
+      }
+    }
+
+    invariant every i, figure in figures {
+      every known in 0..@figure_count {
+        if figure != unknown
+            and @is_reminded(faces[i], known)
+            and @doubt(faces[i], known) < @doubt(faces[i], figure) {
+          figures.has(known)
+        }
+      }
+    }
+
+    invariant every i, figure in figures {
+      every j, known in figures {
+        if known != unknown
+            and @is_reminded(faces[i], known)
+            and (figure == unknown or @doubt(faces[i], known) < @doubt(faces[i], figure)) {
+          @doubt(faces[j], known) <= @doubt(faces[i], known)
+        }
+      }
     }
 
     (face, figure) = @surest_match(faces, figures) else break
@@ -190,6 +243,8 @@ fn Memory.recognize(self, faces: [Look]) -> (List<Figure>, Int) {
         figure == matched[i]
       }
     }
+
+    invariant every figure in @figure_count..count { figures.has(figure) }
 
     if figures[face] == unknown {
       figures[face] = count
@@ -212,6 +267,20 @@ spec fn Memory.are_lookalikes_taken(self, face: Look, figures: [Figure]) -> Bool
   every known in 0..@figure_count { figures.has(known) or not @is_reminded(face, known) }
 }
 
+// A face misses a figure that would suit it better only if that went to a face that's as close.
+spec fn Memory.are_closest(self, faces: [Look], figures: [Figure]) -> Bool {
+  every i, face in faces {
+    every known in 0..@figure_count {
+      if @is_reminded(face, known)
+          and (figures[i] >= @figure_count or @doubt(face, known) < @doubt(face, figures[i])) {
+        any j, other in faces {
+          figures[j] == known and @doubt(other, known) <= @doubt(face, known)
+        }
+      }
+    }
+  }
+}
+
 // The closest pairing of a face that's still unknown with a figure that's still free.
 fn Memory.surest_match(self, faces: [Look], figures: [Figure]) -> (Int, Figure)? {
   proved require figures.size == faces.size
@@ -219,6 +288,16 @@ fn Memory.surest_match(self, faces: [Look], figures: [Figure]) -> (Int, Figure)?
   claim if result is none {
     every i, look in faces {
       figures[i] != unknown or @are_lookalikes_taken(look, figures)
+    }
+  }
+
+  claim if result is some((face, figure)) {
+    every i, look in faces {
+      every known in 0..@figure_count {
+        if @can_match(faces, figures, i, known) {
+          @doubt(faces[face], figure) <= @doubt(look, known)
+        }
+      }
     }
   }
 
@@ -231,7 +310,22 @@ fn Memory.surest_match(self, faces: [Look], figures: [Figure]) -> (Int, Figure)?
       }
     }
 
+    invariant if best is some((i, known)) { least_doubt == @doubt(faces[i], known) }
+    invariant every i in 0..face {
+      every known in 0..@figure_count {
+        if @can_match(faces, figures, i, known) {
+          best is not none and least_doubt <= @doubt(faces[i], known)
+        }
+      }
+    }
+
     for figure in 0..@figure_count {
+      invariant every known in 0..figure {
+        if @can_match(faces, figures, face, known) {
+          best is not none and least_doubt <= @doubt(look, known)
+        }
+      }
+
       if not @can_match(faces, figures, face, figure) { continue }
       doubt = @doubt(look, figure)
       if best is none or doubt < least_doubt {
@@ -255,6 +349,16 @@ fn Memory.can_match(self, faces: [Look], figures: [Figure], face: Int, figure: F
 // A first impression counts as much as the best likeness since, so when a mother comes back beside
 // the daughter who was taken for her, it's the mother who keeps the name.
 fn Memory.doubt(self, face: Look, figure: Figure) -> Int {
+  proved require 0 <= figure < @figure_count
+  spec since = result - difference(face, @first_sighting(figure).look)
+  claim every seen in @sightings {
+    seen.figure != figure or since <= difference(face, seen.look)
+  }
+
+  claim any seen in @sightings {
+    seen.figure == figure and since == difference(face, seen.look)
+  }
+
   first = difference(face, @first_sighting(figure).look)
   nearest = @seen_as(figure).map(s => difference(face, s.look)).min() else first
   first + nearest

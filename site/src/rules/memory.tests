@@ -69,6 +69,13 @@ test "of two figures that a face resembles, the closer wins" {
   expect guesses(after([[mother, daughter], [daughter], [mother]])) == [0, 1, 1, 0]
 }
 
+test "of two faces that resemble one figure, the closer takes it, and a tie goes to the first" {
+  sister = Look { ..daughter, features: Features { ..daughter.features, nose: :broad } }
+  expect guesses(after([[mother], [daughter, aged(mother, :old)]])) == [0, 1, 0]
+  expect guesses(after([[mother], [daughter, sister]])) == [0, 0, 1]
+  expect guesses(after([[daughter, sister], [mother]])) == [0, 1, 0]
+}
+
 test "twins are two people, and an empty room changes nothing" {
   expect guesses(after([[mother, mother], [], [mother, mother, mother]])) == [0, 1, 0, 1, 2]
 }
