@@ -26,6 +26,15 @@ pub type Life {
   // The moss sees nothing, and sways nobody, while it's asleep.
   claim every sighting in @memory.sightings { @wakings.has(sighting.year) }
   claim every entry in @family.chronicle { entry.mind() != :swayed or @wakings.has(entry.year) }
+  // It remembers the face of everyone who was in the room when it woke.
+  claim every entry in @family.chronicle {
+    every id in entry.cast {
+      if @wakings.has(entry.year) {
+        look = @family.people[id].look_in(entry.year)
+        any sighting in @memory.sightings { sighting.year == entry.year and sighting.look == look }
+      }
+    }
+  }
 
 pub fn Life.new(house: Int) -> Life {
   claim result.house == house and result.wakings.is_empty() and splash_count(result.family) == 0
@@ -78,11 +87,22 @@ pub fn Life.wake(edit self) {
     none => identical(self, old self)
   }
 
+  // The memory is the old one, having observed just the faces of that year. So all that's proved of
+  // `observe` holds of a waking.
+  claim if (old self).approaching() is some(entry) {
+    seen = @memory.sightings[(old @memory).sightings.size..].map(s => s.look)
+    are_the_faces(seen, @family, entry)
+      and identical(@memory, observed(old @memory, entry.year, seen))
+  }
+
   entry = (@approaching() else return).with_green_moss()
   @family.record(entry)
   @wakings.push(entry.year)
-  @memory.observe(entry.year, faces_at(@family, entry))
+  faces = faces_at(@family, entry)
+  @memory.observe(entry.year, faces)
+  prove identical(@memory, observed(old @memory, entry.year, faces))
   live_on(@house, edit @family, can_wake: @wakings.size < most_wakings)
+  prove @memory.sightings[(old @memory).sightings.size..].map(s => s.look) == faces
 }
 
 pub fn Life.sleep(edit self) {
@@ -128,9 +148,31 @@ spec fn carries_on(before: Family, after: Family) -> Bool {
 
 // Everyone whose face is on show. At a death, the last is a photograph on the table.
 pub fn sitters(entry: Entry) -> List<Id> {
+  claim result.size == entry.cast.size + if entry.event is :death(_) { 1 } else { 0 }
+  claim every i, id in result {
+    if i < entry.cast.size { id == entry.cast[i] } else { entry.event == :death(id) }
+  }
+
   if entry.event is :death(id) { entry.cast + [id] } else { entry.cast }
 }
 
 fn faces_at(family: Family, entry: Entry) -> List<Look> {
+  claim are_the_faces(result, family, entry)
+
   sitters(entry).map(id => family.people[id].look_in(entry.year))
+}
+
+spec fn are_the_faces(looks: [Look], family: Family, entry: Entry) -> Bool {
+  looks.size == sitters(entry).size and every i, id in sitters(entry) {
+    0 <= id < family.people.size and looks[i] == family.people[id].look_in(entry.year)
+  }
+}
+
+// A claim can't call a function that edits, so it uses this.
+fn observed(memory: Memory, year: Int, faces: [Look]) -> Memory {
+  proved require every sighting in memory.sightings { sighting.year < year }
+
+  var after = copy memory
+  after.observe(year, faces)
+  after
 }

@@ -18,5 +18,7 @@ pub data Person {
 pub fn Person.age_in(self, year: Int) -> Int { year - @born }
 
 pub fn Person.look_in(self, year: Int) -> Look {
+  claim result.sex == @sex and result.features == @features and result.age == age_at(year - @born)
+
   Look { sex: @sex, age: age_at(@age_in(year)), features: @features }
 }
