@@ -46,6 +46,8 @@ pub fn Life.new(house: Int) -> Life {
 
 // Each answer is true for waking, and false for sleeping on.
 pub fn replay(house: Int, answers: [Bool]) -> Life {
+  claim played_in_turn(house, answers) is some(life) and identical(result, life)
+
   // Until the twelfth waking, no splash goes by without an answer.
   claim result.wakings.size == 12 or splash_count(result.family) <= answers.size
 
@@ -56,6 +58,7 @@ pub fn replay(house: Int, answers: [Bool]) -> Life {
 
   var life = Life(house)
   for at, is_waking in answers {
+    invariant played_in_turn(house, answers[..at]) is some(so_far) and identical(life, so_far)
     invariant life.wakings.size == 12 or splash_count(life.family) <= at
     invariant if life.family.chronicle.size < 80 {
       splash_count(life.family) == at and life.wakings.size == answers[..at].count(it => it)
@@ -65,6 +68,35 @@ pub fn replay(house: Int, answers: [Bool]) -> Life {
   }
 
   life
+}
+
+// The page replays the whole life after every answer. That gives the life that it had, carried on
+// by one waking or one sleep, so nothing that the player has seen is taken back.
+pub proof fn one_more_answer(house: Int, answers: [Bool], longer: [Bool], is_waking: Bool) {
+  require longer == answers + [is_waking]
+  claim if replay(house, answers) returns before {
+    if replay(house, longer) returns after {
+      answered(before, is_waking) is some(next)
+        and identical(after, next)
+        and carries_on(before.family, after.family)
+        and after.wakings.size >= before.wakings.size
+        and after.wakings[..before.wakings.size] == before.wakings
+    }
+  }
+}
+
+// To a proof, this and its two helpers are none if the code that they call never returns.
+spec fn played_in_turn(house: Int, answers: [Bool]) -> Life? {
+  last = answers.last() else return begun(house)
+  answered(try played_in_turn(house, answers[..answers.size - 1]), last)
+}
+
+fn begun(house: Int) -> Life? { Life(house) }
+
+fn answered(life: Life, is_waking: Bool) -> Life? {
+  var after = copy life
+  if is_waking { after.wake() } else { after.sleep() }
+  after
 }
 
 pub fn Life.wakings_left(self) -> Int { most_wakings - @wakings.size }
