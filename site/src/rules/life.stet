@@ -26,6 +26,8 @@ pub type Life {
   // The moss sees nothing, and sways nobody, while it's asleep.
   claim every sighting in @memory.sightings { @wakings.has(sighting.year) }
   claim every entry in @family.chronicle { entry.mind() != :swayed or @wakings.has(entry.year) }
+  // Until someone is swayed, the family is just the one that would have lived there unwatched.
+  claim is_swayed_or_unwatched(@house, @family)
   // It remembers the face of everyone who was in the room when it woke.
   claim every entry in @family.chronicle {
     every id in entry.cast {
@@ -157,15 +159,39 @@ fn live_on(house: Int, edit family: Family, can_wake: Bool) {
     family.chronicle[i].mind() != :swayed
   }
 
+  claim if is_swayed_or_unwatched(house, old family) { is_swayed_or_unwatched(house, family) }
+
   // It stops at the very next splash, and at nothing else.
   claim family.chronicle.size == 80 or (can_wake and next_entry(house, family).has_splash)
   claim if can_wake { splash_count(family) == splash_count(old family) }
 
   while not family.is_finished() {
+    invariant if is_swayed_or_unwatched(house, old family) { is_swayed_or_unwatched(house, family) }
+
     entry = next_entry(house, family)
     if entry.has_splash and can_wake { return }
     family.record(entry)
   }
+}
+
+spec fn is_swayed_or_unwatched(house: Int, family: Family) -> Bool {
+  (any entry in family.chronicle { entry.mind() == :swayed })
+    or (unwatched(house, family.chronicle.size) is some(plain) and identical(family, plain))
+}
+
+// The family after this many years in a house with no moss.
+spec fn unwatched(house: Int, years: Int) -> Family? {
+  if years <= 0 { return nobody_yet() }
+  a_year_on(house, try unwatched(house, years - 1))
+}
+
+fn nobody_yet() -> Family? { Family() }
+
+fn a_year_on(house: Int, family: Family) -> Family? {
+  if family.is_finished() { return none }
+  var after = copy family
+  after.record(next_entry(house, family))
+  after
 }
 
 spec fn splash_count(family: Family) -> Int { family.chronicle.count(entry => entry.has_splash) }
