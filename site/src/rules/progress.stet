@@ -24,6 +24,21 @@ pub fn screen_for(step: Step, life: Life) -> Screen {
   // The truth is kept back until there's nothing left to choose.
   claim if result == :memoir { life.approaching() is none }
 
+  // Only the latest waking is ever on show.
+  claim if result is :scene(entry) | :musing(entry) {
+    life.wakings.last() == entry.year and life.family.chronicle.has(entry)
+  }
+
+  // Whenever no waking is on show, the next splash is offered, or else the ending.
+  spec is_awake = step is :watching | :musing and not life.wakings.is_empty()
+  claim (result is :scene(_) | :musing(_)) == is_awake
+  claim if not is_awake {
+    match life.approaching() {
+      some(entry) => result == :omen(entry)
+      none => result == if step == :reading { :memoir } else { :last_sleep }
+    }
+  }
+
   if life.wakings.last() is some(year) {
     if step == :watching { return :scene(life.family.entry(year)) }
     if step == :musing { return :musing(life.family.entry(year)) }
@@ -41,6 +56,11 @@ pub fn Progress.make(edit self, move: Move, screen: Screen) {
     @answers == old @answers + [move == :wake]
   } else {
     @answers == old @answers
+  }
+
+  // A waking is always shown, and a sleep never is.
+  claim if screen is :omen(_) and move != :go_on {
+    @step == if move == :wake { :watching } else { :feeling }
   }
 
   match (screen, move) {
