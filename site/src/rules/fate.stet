@@ -104,6 +104,9 @@ fn first_or_last_day(family: Family, edit dice: Rng) -> Entry? {
 
 fn death(family: Family) -> Entry? {
   id = try family.everyone().first_where(id => is_time_up(family, id) and not family.has_died(id))
+
+  // Someone who has written to ask their child home holds on for another year, to see them come.
+  if homecoming(family) is some(reunion) and reunion.cast.has(id) { return reunion }
   mourner = try companion(family, id)
   happening(family, :death(id), circle(family, [mourner], 2, without: id))
 }

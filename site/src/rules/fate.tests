@@ -65,6 +65,25 @@ fn audit_splashes(family: Family) {
   expect family.chronicle.all(entry => not entry.has_splash or not entry.cast.is_empty())
 }
 
+// A year holds one event, so a homecoming may wait behind these, and behind nothing else.
+fn is_pressing(entry: Entry) -> Bool {
+  entry.event is :death(_) | :wedding | :birth | :last_day(_) or entry.answer_to(:house) is not none
+}
+
+fn audit_letter(family: Family) {
+  homecomings = family.chronicle.filter(entry => entry.event == :homecoming)
+  posted = family.chronicle.first_where(entry => entry.answer_to(:letter) == true) else {
+    expect homecomings == []
+    return
+  }
+
+  quarrel = family.chronicle.first_where(entry => entry.event == :quarrel)
+  due = family.chronicle.first_where(entry => entry.year > posted.year and not is_pressing(entry))
+  expect quarrel?.cast.get(1) == posted.cast[0]
+  expect homecomings.first() == due and homecomings.size <= 1
+  for homecoming in homecomings { expect homecoming.cast == quarrel?.cast }
+}
+
 test "every house's chronicle hangs together, however it's nudged" (house: u16, greens: u16) {
   family = lived(house, greens)
   expect family.chronicle.size == 80
@@ -97,8 +116,27 @@ test "decisions have their consequences" (house: u16, greens: u16) {
 
   is_kept = family.decisions(:house).map(entry => entry.answer_to(:house)) == [true]
   expect family.entry(2025).event == :last_day(not is_kept)
-  was_posted = family.chronicle.any(entry => entry.answer_to(:letter) == true)
-  expect was_posted or family.year_of(:homecoming) is none
+  audit_letter(family)
+}
+
+test "a posted letter brings a homecoming, whether or not the moss had a hand in it" {
+  var minds = Set<Mind>()
+  for house in 1..=300 {
+    family = lived(house, 0xffff)
+    audit_letter(family)
+    if family.year_of(:homecoming) is none { continue }
+    for letter in family.decisions(:letter) { minds.add(letter.mind() else continue) }
+  }
+
+  expect minds == Set.of([Mind.willing, :swayed])
+}
+
+test "a parent who has posted the letter lives to see their child come home" {
+  family = lived(9, 0xffff)
+  letter = family.entry(1981)
+  expect letter.answer_to(:letter) == true
+  expect family.entry(1982).event == :homecoming
+  expect family.entry(1983).event == :death(letter.cast[0])
 }
 
 test "a run of late deaths doesn't crowd out the question of selling" {
