@@ -45,11 +45,24 @@ fn audit_comings_and_goings(family: Family) {
   }
 }
 
+// A year holds one event, so a death may have to wait its turn. But it never comes early.
+fn audit_death(family: Family, id: Id) {
+  person = family.people[id]
+  ignored = family.chronicle.first_where(it => it.answer_to(:cough) == false and it.cast == [id])
+  due = if ignored is some(cough) { cough.year + 3 } else { person.born + person.lifespan }
+  died = family.year_of(:death(id))
+  if died is some(year) { expect due <= year <= due + 3 }
+  for entry in family.chronicle.filter(it => due <= it.year < (died else 9999)) {
+    expect entry.event is :death(_) | :last_day(_)
+      or entry.answer_to(:house) is not none
+      or (entry.event == :homecoming and entry.cast.has(id))
+  }
+}
+
 fn audit_ages(family: Family) {
   for id, person in family.people {
     if person.mother is some(mother) { expect 20 <= person.born - family.people[mother].born <= 42 }
-    end = family.year_of(:death(id)) else last_year
-    expect end - person.born <= person.lifespan + 3
+    audit_death(family, id)
   }
 
   for entry in family.chronicle {
@@ -84,8 +97,7 @@ fn audit_letter(family: Family) {
   for homecoming in homecomings { expect homecoming.cast == quarrel?.cast }
 }
 
-test "every house's chronicle hangs together, however it's nudged" (house: u16, greens: u16) {
-  family = lived(house, greens)
+fn audit_chronicle(family: Family) {
   expect family.chronicle.size == 80
   expect family.entry(1946).event == :arrival and family.entry(2025).event is :last_day(_)
   expect family.line().size >= 3
@@ -95,8 +107,7 @@ test "every house's chronicle hangs together, however it's nudged" (house: u16, 
   audit_splashes(family)
 }
 
-test "decisions have their consequences" (house: u16, greens: u16) {
-  family = lived(house, greens)
+fn audit_consequences(family: Family) {
   for entry in family.chronicle {
     if entry.year > 2017 { break }
     soon = family.chronicle.filter(later => entry.year < later.year <= entry.year + 4)
@@ -117,6 +128,44 @@ test "decisions have their consequences" (house: u16, greens: u16) {
   is_kept = family.decisions(:house).map(entry => entry.answer_to(:house)) == [true]
   expect family.entry(2025).event == :last_day(not is_kept)
   audit_letter(family)
+}
+
+test "every house's chronicle hangs together, however it's nudged" (house: u16, greens: u16) {
+  audit_chronicle(lived(house, greens))
+}
+
+test "decisions have their consequences" (house: u16, greens: u16) {
+  audit_consequences(lived(house, greens))
+}
+
+// Audits every chronicle that this house could have, and returns how many there are.
+fn audit_every_nudging(house: Int) -> Int {
+  var unfinished: List<Family> = [Family()], count = 0
+  while unfinished.pop() is some(so_far) {
+    var family = so_far
+    while not family.is_finished() {
+      entry = next_entry(house, family)
+      if entry.mind() == :torn {
+        var nudged = copy family
+        nudged.record(entry.with_green_moss())
+        unfinished.push(nudged)
+      }
+
+      family.record(entry)
+    }
+
+    audit_chronicle(family)
+    audit_consequences(family)
+    count += 1
+  }
+
+  count
+}
+
+// In house 2138, the sale and three other deaths can keep one death waiting until the years run
+// out.
+test "these houses hang together under every set of nudges" {
+  expect [7, 9, 13, 2138].map(audit_every_nudging) == [64, 16, 60, 96]
 }
 
 test "a posted letter brings a homecoming, whether or not the moss had a hand in it" {
