@@ -27,9 +27,13 @@ pub const stranger = Look {
 pub fn aged(look: Look, age: Age) -> Look { Look { ..look, age } }
 
 // In house 7, Edith and Harold have Frances, who looks like her mother but for her straight hair.
-// This lives there up to the end of `until`, waking in just these years.
 pub fn house_seven(wakings: [Int], until: Int = 2025) -> Life {
-  var life = Life(7)
+  played_in(7, wakings, until: until)
+}
+
+// This lives in a house up to the end of `until`, waking in just these years.
+pub fn played_in(house: Int, wakings: [Int], until: Int = 2025) -> Life {
+  var life = Life(house)
   while life.approaching() is some(entry) and entry.year <= until {
     if wakings.has(entry.year) { life.wake() } else { life.sleep() }
   }

@@ -1,4 +1,6 @@
 // Compares what the moss believes with what was true. Only the ending uses this.
+import ./face { Features, Sex }
+import ./family { Family }
 import ./life { Life, sitters }
 import ./memory { Figure, Sighting }
 import ./person { Id, Person }
@@ -47,7 +49,21 @@ pub fn minds_changed(life: Life) -> Int { life.family.chronicle.count(e => e.min
 pub fn owed_to_the_moss(life: Life) -> List<Person> {
   var unwatched = Life(life.house)
   while unwatched.approaching() is not none { unwatched.sleep() }
-  life.family.people.filter(
-    person => person.mother is not none and not unwatched.family.people.has(person)
-  )
+  born_anyway = unwatched.family.everyone().map(id => pedigree(unwatched.family, id))
+  family = life.family
+  family.everyone()
+    .filter(
+      id => family.people[id].mother is not none and not born_anyway.has(pedigree(family, id))
+    )
+    .map(id => family.people[id])
+}
+
+// What makes someone the same person in two tellings of a house: their year of birth and their
+// face, and those of all their forebears. A name or an id depends on who else has been born.
+fn pedigree(family: Family, id: Id) -> List<(Int, Sex, Features)> {
+  person = family.people[id]
+  own: List<(Int, Sex, Features)> = [(person.born, person.sex, person.features)]
+  mother = person.mother else return own
+  father = family.spouse_of(mother) else panic("every mother is married")
+  own + pedigree(family, mother) + pedigree(family, father)
 }
