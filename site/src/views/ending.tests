@@ -27,6 +27,18 @@ test "the memoir is set beside the chronicle, with its mistakes pointed out" {
   expect tab.texts(css(".household li:not(.unseen) .known-as")) == ["Wren", "Conker", "Wren"]
 }
 
+test "the page shows the mistakes that were caught, and who is owed to the moss" {
+  // These are 1946, 1952, 1969, 1975 and 2005.
+  tab = memoir_after([0, 3, 10, 13, 27])
+  expect tab.texts(css(".waking .record b")) == ["1946", "1952", "1969", "1975", "2005"]
+  expect tab.texts(css(".afterthought")) == ["I took Sprout for Wren, until 1975."]
+  expect tab.texts(css(".closing .chronicle p")) == [
+    "12 people lived in the house, and the moss saw 6. Wren was Edith, every time.",
+    "If the moss had never woken, Finn, Esme and Ada would never have been born.",
+  ]
+  expect tab.texts(css(".closing .memoir p"))[0].starts_with("I knew 6 people. Wren I knew")
+}
+
 test "a moss that never woke has a very short memoir" {
   tab = memoir_after([])
   expect tab.texts(css(".tally dd")) == ["0 of 12", "0 of 12", "0 of 0", "0"]

@@ -1,17 +1,18 @@
 // Holds the ending to the truth, in many houses. The truth comes from a witness, who sits through
-// the game and takes notes, and never asks verdict.stet. It knows people by their faces.
+// the game and takes notes, and never asks verdict.stet. It knows people by their faces, and
+// learns what the moss changed by playing again with one answer the other way.
 import ../rules/face { Look }
 import ../rules/family { Family }
-import ../rules/life { Life }
+import ../rules/life { Life, replay }
 import ../rules/person { Id }
 import ../rules/progress { House }
 import ../rules/samples { drawn_answers }
 import ../rules/verdict
 import ./household { generations }
-import ./memoir { last_words, passages }
+import ./memoir { last_words, legacy, passages }
 import ./nicknames { nickname }
 import ./prose { listed }
-import ./telling { script_naming }
+import ./telling { script_naming, true_script }
 
 // One face: whose it was, what the moss calls it now, and what it has called it before.
 data Note { year: Int, who: Id, called: Text, changes: List<Text> = [] }
@@ -201,4 +202,73 @@ test "it's right in 500 houses, which between them have every kind of mistake" {
   }
 
   expect changes >= 100
+}
+
+fn told(life: Life, year: Int) -> Text {
+  true_script(life.family, life.family.entry(year)).chronicle
+}
+
+// What the chronicle would say of this year, had its splash been answered the other way.
+fn told_otherwise(life: Life, answers: [Bool], year: Int) -> Text {
+  nth = life.family.chronicle.count(entry => entry.has_splash and entry.year < year)
+  told(replay(life.house, answers[..nth] + [not answers[nth]]), year)
+}
+
+// Returns each kind of remark that the chronicle made, by its first words.
+fn audit_influence(house: Int, answers: [Bool]) -> List<Text> {
+  life = replay(house, answers)
+  last_chance = life.wakings.get(11) else 2025
+  var remarks = List<Text>(), changed = 0
+  for record in passages(life).flat_map(passage => passage.records) {
+    entry = life.family.entry(record.year)
+    expect record.text == told(life, record.year)
+    is_offered = entry.has_splash and entry.year <= last_chance
+    otherwise = if is_offered { told_otherwise(life, answers, entry.year) } else { record.text }
+    (did_wake, did_matter) = (life.wakings.has(entry.year), otherwise != record.text)
+
+    // With no waking left there's no other answer to try, so the chronicle is taken at its word.
+    is_missed = if is_offered { did_matter and not did_wake } else { entry.mind() == :torn }
+    cough = life.family.chronicle.first_where(
+      it => it.answer_to(:cough) == false and entry.event == :death(it.cast[0])
+    )
+    expected: Text? = if did_wake and did_matter {
+      "The moss did that. Had it slept: “{otherwise}”"
+    } else if is_missed {
+      "A glimpse of green would have changed this."
+    } else if did_wake and entry.event is :crossroads(_) {
+      "It would have gone the same way without the moss."
+    } else {
+      cough.map(it => "It had begun with that cough, in {it.year}.")
+    }
+
+    expect record.influence == expected and record.is_swayed == (did_wake and did_matter)
+    if record.is_swayed { changed += 1 }
+    if expected is some(remark) { remarks.push(remark.first_bytes(8)) }
+  }
+
+  expect verdict.minds_changed(life) == changed
+
+  // verdict.tests checks who these are.
+  owed = verdict.owed_to_the_moss(life).map(person => person.name)
+  expect legacy(life)
+    == if owed.is_empty() {
+      none
+    } else {
+      some("If the moss had never woken, {listed(owed)} would never have been born.")
+    }
+
+  remarks
+}
+
+test "the ending is right about what the moss changed" (house: House, seed: u32) {
+  _ = audit_influence(house, drawn_answers(seed))
+}
+
+test "it's right in 100 houses, which between them have every kind of remark" {
+  var remarks = Set<Text>()
+  for house in 1..=100 {
+    for remark in audit_influence(house, drawn_answers(house)) { remarks.add(remark) }
+  }
+
+  expect remarks == Set.of(["The moss", "A glimps", "It would", "It had b"])
 }
