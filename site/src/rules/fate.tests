@@ -1,5 +1,6 @@
 // Lives out whole houses, and audits each chronicle as a registrar would, without asking the
 // family's own methods who is where.
+import crc
 
 // Bit n of `greens` says whether the moss is green at the nth decision.
 fn lived(house: Int, greens: u16) -> Family {
@@ -190,4 +191,27 @@ test "a parent who has posted the letter lives to see their child come home" {
 
 test "a run of late deaths doesn't crowd out the question of selling" {
   expect lived(13, 312).decisions(:house).size == 1
+}
+
+// A save is only a house number and answers. If this fails, saved games will replay as other lives,
+// and a house that was handed to a friend is no longer the same. Change the sum only on purpose.
+test "each house still has the family that it had" {
+  var sum: u32 = 0
+  for house in 1..=200 {
+    family = lived(house * 49, u16.wrap(house * 40503))
+    for entry in family.chronicle {
+      cast = entry.cast.map(id => "{family.people[id].name} {family.people[id].born}").join(" ")
+      sum = crc.crc32(sum, "{entry.year} {entry.has_splash} {entry.mind()?.name else ""} {cast}")
+    }
+
+    for person in family.people {
+      it = person.features
+      sum = crc.crc32(
+        sum,
+        "{it.skin} {it.hair.name} {it.curl.name} {it.eyes.name} {it.nose.name} {it.has_freckles}",
+      )
+    }
+  }
+
+  expect sum == 1122922056
 }
