@@ -72,35 +72,6 @@ pub fn replay(house: Int, answers: [Bool]) -> Life {
   life
 }
 
-// The page replays the whole life after every answer. That gives the life that it had, carried on
-// by one waking or one sleep, so nothing that the player has seen is taken back.
-pub proof fn one_more_answer(house: Int, answers: [Bool], longer: [Bool], is_waking: Bool) {
-  require longer == answers + [is_waking]
-  claim if replay(house, answers) returns before {
-    if replay(house, longer) returns after {
-      answered(before, is_waking) is some(next)
-        and identical(after, next)
-        and carries_on(before.family, after.family)
-        and after.wakings.size >= before.wakings.size
-        and after.wakings[..before.wakings.size] == before.wakings
-    }
-  }
-}
-
-// To a proof, this and its two helpers are none if the code that they call never returns.
-spec fn played_in_turn(house: Int, answers: [Bool]) -> Life? {
-  last = answers.last() else return begun(house)
-  answered(try played_in_turn(house, answers[..answers.size - 1]), last)
-}
-
-fn begun(house: Int) -> Life? { Life(house) }
-
-fn answered(life: Life, is_waking: Bool) -> Life? {
-  var after = copy life
-  if is_waking { after.wake() } else { after.sleep() }
-  after
-}
-
 pub fn Life.wakings_left(self) -> Int { most_wakings - @wakings.size }
 
 // What's about to happen when the next splash falls, or none if the moss has had its last.
@@ -174,36 +145,6 @@ fn live_on(house: Int, edit family: Family, can_wake: Bool) {
   }
 }
 
-spec fn is_swayed_or_unwatched(house: Int, family: Family) -> Bool {
-  (any entry in family.chronicle { entry.mind() == :swayed })
-    or (unwatched(house, family.chronicle.size) is some(plain) and identical(family, plain))
-}
-
-// The family after this many years in a house with no moss.
-spec fn unwatched(house: Int, years: Int) -> Family? {
-  if years <= 0 { return nobody_yet() }
-  a_year_on(house, try unwatched(house, years - 1))
-}
-
-fn nobody_yet() -> Family? { Family() }
-
-fn a_year_on(house: Int, family: Family) -> Family? {
-  if family.is_finished() { return none }
-  var after = copy family
-  after.record(next_entry(house, family))
-  after
-}
-
-spec fn splash_count(family: Family) -> Int { family.chronicle.count(entry => entry.has_splash) }
-
-// Nothing that has happened is undone, and nobody's name, birth or features are changed.
-spec fn carries_on(before: Family, after: Family) -> Bool {
-  after.chronicle.size >= before.chronicle.size
-    and after.people.size >= before.people.size
-    and (every i, entry in before.chronicle { after.chronicle[i] == entry })
-    and (every id, person in before.people { after.people[id] == person })
-}
-
 // Everyone whose face is on show. At a death, the last is a photograph on the table.
 pub fn sitters(entry: Entry) -> List<Id> {
   claim result.size == entry.cast.size + if entry.event is :death(_) { 1 } else { 0 }
@@ -220,17 +161,79 @@ fn faces_at(family: Family, entry: Entry) -> List<Look> {
   sitters(entry).map(id => family.people[id].look_in(entry.year))
 }
 
+// The page replays the whole life after every answer. That gives the life that it had, carried on
+// by one waking or one sleep, so nothing that the player has seen is taken back.
+pub proof fn one_more_answer(house: Int, answers: [Bool], longer: [Bool], is_waking: Bool) {
+  require longer == answers + [is_waking]
+  claim if replay(house, answers) returns before {
+    if replay(house, longer) returns after {
+      answered(before, is_waking) is some(next)
+        and identical(after, next)
+        and carries_on(before.family, after.family)
+        and after.wakings.size >= before.wakings.size
+        and after.wakings[..before.wakings.size] == before.wakings
+    }
+  }
+}
+
+// The rest of this file is only for the claims.
+
+spec fn splash_count(family: Family) -> Int { family.chronicle.count(entry => entry.has_splash) }
+
+// Nothing that has happened is undone, and nobody's name, birth or features are changed.
+spec fn carries_on(before: Family, after: Family) -> Bool {
+  after.chronicle.size >= before.chronicle.size
+    and after.people.size >= before.people.size
+    and (every i, entry in before.chronicle { after.chronicle[i] == entry })
+    and (every id, person in before.people { after.people[id] == person })
+}
+
 spec fn are_the_faces(looks: [Look], family: Family, entry: Entry) -> Bool {
   looks.size == sitters(entry).size and every i, id in sitters(entry) {
     0 <= id < family.people.size and looks[i] == family.people[id].look_in(entry.year)
   }
 }
 
-// A claim can't call a function that edits, so it uses this.
+spec fn played_in_turn(house: Int, answers: [Bool]) -> Life? {
+  last = answers.last() else return begun(house)
+  answered(try played_in_turn(house, answers[..answers.size - 1]), last)
+}
+
+spec fn is_swayed_or_unwatched(house: Int, family: Family) -> Bool {
+  (any entry in family.chronicle { entry.mind() == :swayed })
+    or (unwatched(house, family.chronicle.size) is some(plain) and identical(family, plain))
+}
+
+// The family after this many years in a house with no moss.
+spec fn unwatched(house: Int, years: Int) -> Family? {
+  if years <= 0 { return nobody_yet() }
+  a_year_on(house, try unwatched(house, years - 1))
+}
+
+// A claim can't call code that edits, so these call it on a copy. A recursive spec can't suppose
+// that code returns, so those that one calls give an optional, which to a proof is none if it
+// doesn't.
 fn observed(memory: Memory, year: Int, faces: [Look]) -> Memory {
   proved require every sighting in memory.sightings { sighting.year < year }
 
   var after = copy memory
   after.observe(year, faces)
+  after
+}
+
+fn begun(house: Int) -> Life? { Life(house) }
+
+fn answered(life: Life, is_waking: Bool) -> Life? {
+  var after = copy life
+  if is_waking { after.wake() } else { after.sleep() }
+  after
+}
+
+fn nobody_yet() -> Family? { Family() }
+
+fn a_year_on(house: Int, family: Family) -> Family? {
+  if family.is_finished() { return none }
+  var after = copy family
+  after.record(next_entry(house, family))
   after
 }
