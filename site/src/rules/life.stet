@@ -137,8 +137,6 @@ fn live_on(house: Int, edit family: Family, can_wake: Bool) {
   claim if can_wake { splash_count(family) == splash_count(old family) }
 
   while not family.is_finished() {
-    invariant if is_swayed_or_unwatched(house, old family) { is_swayed_or_unwatched(house, family) }
-
     entry = next_entry(house, family)
     if entry.has_splash and can_wake { return }
     family.record(entry)

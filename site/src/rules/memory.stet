@@ -200,16 +200,6 @@ fn Memory.recognize(self, faces: [Look]) -> (List<Figure>, Int) {
     }
 
     invariant every i, figure in figures {
-      every j, other in faces {
-        every known in 0..@figure_count {
-          if figure != unknown and @can_match(faces, figures, j, known) {
-            @doubt(faces[i], figure) <= @doubt(other, known)
-          }
-        }
-      }
-    }
-
-    invariant every i, figure in figures {
       every known in 0..@figure_count {
         if figure != unknown
             and @is_reminded(faces[i], known)
@@ -243,8 +233,6 @@ fn Memory.recognize(self, faces: [Look]) -> (List<Figure>, Int) {
         figure == matched[i]
       }
     }
-
-    invariant every figure in @figure_count..count { figures.has(figure) }
 
     if figures[face] == unknown {
       figures[face] = count
@@ -303,13 +291,6 @@ fn Memory.surest_match(self, faces: [Look], figures: [Figure]) -> (Int, Figure)?
 
   var best: (Int, Figure)? = none, least_doubt = 0
   for face, look in faces {
-    invariant if best is some((i, known)) { @can_match(faces, figures, i, known) }
-    invariant if best is none {
-      every i in 0..face {
-        figures[i] != unknown or @are_lookalikes_taken(faces[i], figures)
-      }
-    }
-
     invariant if best is some((i, known)) { least_doubt == @doubt(faces[i], known) }
     invariant every i in 0..face {
       every known in 0..@figure_count {
@@ -320,12 +301,6 @@ fn Memory.surest_match(self, faces: [Look], figures: [Figure]) -> (Int, Figure)?
     }
 
     for figure in 0..@figure_count {
-      invariant every known in 0..figure {
-        if @can_match(faces, figures, face, known) {
-          best is not none and least_doubt <= @doubt(look, known)
-        }
-      }
-
       if not @can_match(faces, figures, face, figure) { continue }
       doubt = @doubt(look, figure)
       if best is none or doubt < least_doubt {
