@@ -18,39 +18,64 @@ commands need Node 22.15 or later, and the tests need Chromium.
     stet prove          # proves the claims
     stet test           # runs the tests
     stet release        # writes the site to site/dist
+    slow/every_house.sh # audits every chronicle that the game can tell, in about five minutes
 
 ## The rules, and how they're kept
 
-"Proved" means for every house and every run of answers, for calls that return. That the family's
-generator always finishes, without a panic, is only tested.
+"Proved" means for every house and every run of answers, for calls that return. The proofs cover
+site/src/rules, from a house number and its answers to the screen that's due. That the page saves those
+answers and draws that screen is only tested. So is that the family's generator always finishes, without
+a panic. The indexes and sums that aren't proved safe are checked at run time.
 
 **You wake at most twelve times.** That's proved, and so is that you can go on waking until the
-twelve or the years are used up.
+twelve or the years are used up. It's also proved that until the twelfth waking, every splash is offered
+and takes exactly one answer, and that nothing else is offered. Which years have a splash is only tested.
 
 **Time only moves forward.** It's proved that neither waking nor sleeping changes a year that has been
-lived, that each waking is later than the last, and that no move takes back an answer. That a reload
-or a second tab can't take one back is only tested. Starting over abandons the life for a new one.
+lived, that each waking is later than the last, and that no move takes back an answer. The page replays
+the life after each answer, and it's proved that this gives the life that it had, carried on by that one
+waking or sleep. That a reload or a second tab can't take an answer back is only tested. Starting over
+abandons the life for a new one.
 
 **The moss identifies people solely by resemblance.** Its memory is given looks, and never a name or an
-id. It's proved that a face is taken for someone only if it resembles a face that's already filed under
-them, and is taken for a stranger only if everyone whom it resembles is already in the room. How alike
-two faces are, and that the closest match wins, are only tested.
+id. These are proved:
+
+- A waking adds just the faces that were on show, and no face is ever forgotten. Sleep changes nothing.
+- A face is taken for someone only if it resembles a face that's already filed under them, and is taken
+  for a stranger only if everyone whom it resembles is already in the room.
+- The closest match wins, unless it went to another face in the room that's at least as close. Closeness
+  counts both the first impression of someone and the best likeness since.
+- A baby resembles all babies and nobody else. Anyone older resembles themselves at any age from
+  childhood on, and never the other sex or someone who differs in two visible features.
+
+How a tie is settled, and the names that the moss makes up, are only tested.
 
 **It keeps a mistake until evidence corrects it.** Evidence is two people side by side: the one whom an
-old face was taken for, and another who looks more like it. It's proved that no guess changes without
-that, and that the moss never believes that one person was in the room twice. That evidence does bring
-a correction is only tested.
+old face was taken for, and another who resembles it and looks more like it. It's proved that no guess
+changes without that, and that each change is noted once. It's also proved that evidence does bring a
+correction, to the closest rival, with two exceptions. The face that a name was first given to always
+keeps it. And no face takes a name that someone else has in the same old scene, since the moss never
+believes that one person was in the room twice. That's proved too.
 
 **The family's life continues consistently through every sleep.** It's proved that the chronicle has one
 entry for each year lived, in order, and that nobody is in the room before their birth or after their
-death. The generator proposes each year, and a check passes over any proposal that would break this.
-It's also proved that the year of a waking differs from the same year slept through only in the answer
-of someone who was torn, and that nobody is swayed while the moss sleeps. These are only tested: that
-watching changes no later year unless someone was swayed, that those who have left stay away, that ages
-make sense, and that decisions have their consequences.
+death. That holds because the generator's proposal for each year is checked as the game runs, and passed
+over if it would break this. It's also proved that the year of a waking differs from the same year slept
+through only in the answer of someone who was torn, that nobody is swayed while the moss sleeps, and that
+until someone is swayed the family is exactly the one that would have lived there unwatched.
 
-The words, the pictures, the ending's figures and the controls are only tested. The tests check
-just a few points of the pictures, and nothing checks what the sound is like.
+These are only tested: that those who have left stay away, that ages make sense, and that decisions have
+their consequences, as when a posted letter brings a homecoming in the first year that's free. `stet test`
+tries them in a few hundred houses, and slow/every_house.sh in all 9999, under every set of nudges. That
+watching changes nothing more after the first nudge is only tested, against a plain model.
+
+**The ending tells the truth.** That's only tested, in several hundred houses with drawn answers. Who was
+mistaken for whom is checked against a witness who takes notes through the game and knows people by their
+faces. What the moss changed is checked by playing each answer the other way, and who would never have
+been born by playing the house again asleep. The page's own ending is read back only in house 7.
+
+The other words, the pictures and the controls are only tested. The tests check just a few points of the
+pictures, and nothing checks what the sound is like.
 
 ## What the brief left open
 
@@ -59,6 +84,12 @@ just a few points of the pictures, and nothing checks what the sound is like.
 - The player hears real names in a scene, and the moss doesn't. Age is no evidence to it either, since it
   comes back green itself. A photograph at a funeral counts as a face, but those on the wall don't.
 - A name always belongs to the first face that it was given to.
+- The moss corrects one guess at a time, so two faces in one scene that have each other's names keep them.
+- A year holds one event, so a death or a homecoming may wait its turn, and the years can run out first.
+  A parent who has posted the letter lives until their child comes home.
+- A child "would never have been born" unless the unwatched house has one with the same year of birth,
+  face and forebears. So another father makes another child, even with the same name, and another name
+  doesn't.
 
 ## The code
 
@@ -72,6 +103,7 @@ All of it is in site/src.
 
 A save is just the house number and the answers, and the life is replayed from them. So a change to how
 fate.stet or newcomers.stet rolls its dice changes every saved game, and house 7, which the tests play in.
+A test in fate.tests keeps a checksum of 200 families, so that this doesn't happen unnoticed.
 
 The page uses Stet's look, icons, dialog, tooltips and shortcuts. It leaves out extra/data_table, since
 the memoir and the chronicle are facing pages of prose with nothing to sort or filter, and
