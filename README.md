@@ -67,7 +67,8 @@ until someone is swayed the family is exactly the one that would have lived ther
 These are only tested: that those who have left stay away, that ages make sense, and that decisions have
 their consequences, as when a posted letter brings a homecoming in the first year that's free. `stet test`
 tries them in a few hundred houses, and slow/every_house.sh in all 9999, under every set of nudges. That
-watching changes nothing more after the first nudge is only tested, against a plain model.
+the years after a nudge depend only on the nudges, and not on which other scenes were watched, is only
+tested, against a plain model.
 
 **The ending tells the truth.** That's only tested, in several hundred houses with drawn answers. Who was
 mistaken for whom is checked against a witness who takes notes through the game and knows people by their
