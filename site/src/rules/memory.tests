@@ -49,6 +49,15 @@ test "a rival who is only as like the old face is no evidence" {
   expect memory.sightings.all(s => s.corrections.is_empty())
 }
 
+test "a face that's the image of its name's first face isn't given to a poorer likeness" {
+  // The daughter is rightly known again. Later her sister is taken for her, beside their cousin.
+  sister = Look { ..daughter, features: Features { ..daughter.features, eyes: :hazel } }
+  cousin = Look { ..daughter, features: Features { ..daughter.features, skin: 2 } }
+  memory = after([[cousin, daughter], [daughter], [cousin, sister]])
+  expect guesses(memory) == [0, 1, 1, 0, 1]
+  expect memory.sightings.all(s => s.corrections.is_empty())
+}
+
 test "of two rivals, a correction goes to the closer, wherever she stands" {
   // The sister differs from the daughter only by a shade of skin.
   sister = Look { ..daughter, features: Features { ..daughter.features, skin: 2 } }

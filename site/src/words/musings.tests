@@ -1,4 +1,4 @@
-import ../rules/samples { house_seven }
+import ../rules/samples { house_seven, played_in }
 
 fn thoughts(wakings: [Int]) -> List<Text> {
   musings(house_seven(wakings)).map(musing => "{musing.name}: {musing.thought}")
@@ -21,6 +21,12 @@ test "when they're seen together, the moss says which sighting it got wrong" {
   expect thoughts([1946, 1952, 1969, 1975]).last()
     == "Sprout: Now that I see them together, the one in 1969 can't have been Wren. It was Sprout."
   expect not thoughts([1946, 1952, 1969, 1975, 1991]).any(thought => thought.contains("1969"))
+}
+
+test "the moss doesn't disown a face that's just like the one that it named" {
+  // Ruth is Honey in 1963, and is known again in 1966. In 1970 her sister is taken for her.
+  life = played_in(7227, [1963, 1966, 1970])
+  expect musings(life).map(musing => musing.conclusion) == [:recognized, :recognized]
 }
 
 test "one baby does for all of them" {
