@@ -103,6 +103,11 @@ pub fn Memory.observe(edit self, year: Int, faces: [Look]) {
 
   claim every i, before in old @sightings { is_owned_up_to(before, @sightings[i], year) }
 
+  // A guess that was right is never given up, whatever mistakes are made about this room.
+  claim every i, before in old @sightings {
+    is_kept_if_right(old @sightings, before, @sightings[i])
+  }
+
   // And evidence does bring a correction, to whoever is closest, since none is left unheeded.
   claim every i in 0..earlier {
     is_settled(@sightings[..earlier], @sightings[i], faces, @figures_from(earlier))
@@ -142,6 +147,17 @@ spec fn is_fair(before: Sighting, after: Sighting, faces: [Look], figures: [Figu
           and looks_more_like(before.look, supposed, rival)
       }
     })
+}
+
+// A person has the same features for life, so a right guess has those of its name's first face.
+spec fn is_kept_if_right(all: [Sighting], before: Sighting, after: Sighting) -> Bool {
+  every first in all {
+    if first.is_first
+        and first.figure == before.figure
+        and first.look.features == before.look.features {
+      after.figure == before.figure
+    }
+  }
 }
 
 // A guess that changes is noted once, with what it was and what it became.
