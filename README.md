@@ -52,9 +52,11 @@ How a tie is settled, and the names that the moss makes up, are only tested.
 
 **It keeps a mistake until evidence corrects it.** Evidence is two people side by side: the one whom an
 old face was taken for, and another who resembles it and looks more like it. It's proved that no guess
-changes without that, and that each change is noted once. It's also proved that evidence does bring a
-correction, to the closest rival, with two exceptions. The face that a name was first given to always
-keeps it. And no face takes a name that someone else has in the same old scene, since the moss never
+changes without that, and that each change is noted once. It's proved that a guess that's right is never
+given up, where right means that the face has the features of the one that its name was first given to.
+It's also proved that evidence does bring a correction, to the closest rival, with two exceptions. The
+face that a name was first given to always keeps it, and so does any that shows no difference from it
+but age. And no face takes a name that someone else has in the same old scene, since the moss never
 believes that one person was in the room twice. That's proved too.
 
 **The family's life continues consistently through every sleep.** It's proved that the chronicle has one

@@ -67,6 +67,17 @@ pub fn difference(a: Look, b: Look) -> Int {
   shades + age_gap(a.age, b.age) + feature_weight * unshared_features(a, b)
 }
 
+// Whether these two have the same features, as far as shows. A shawl or gray hair may hide some.
+pub fn is_image_of(a: Look, b: Look) -> Bool {
+  claim if a.features == b.features { result }
+  spec is_either_a_baby = a.age == :baby or b.age == :baby
+  claim result
+    == (a.features.skin == b.features.skin and (is_either_a_baby or plain_differences(a, b) == 0))
+
+  if a.features.skin != b.features.skin { return false }
+  a.age == :baby or b.age == :baby or unshared_features(a, b) == 0
+}
+
 // How many features a player could tell two portraits apart by. Gray hair hides its color.
 spec fn plain_differences(a: Look, b: Look) -> Int {
   (first, second) = (a.features, b.features)

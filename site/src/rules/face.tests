@@ -18,6 +18,13 @@ test "gray hair hides its color" {
   expect difference(aged(dark, :old), mother) == 1
 }
 
+test "someone is her own image at any age, and her daughter isn't, unless gray hair hides it" {
+  dark = Look { ..mother, features: Features { ..mother.features, hair: :black } }
+  expect is_image_of(aged(mother, :child), aged(mother, :old))
+  expect not is_image_of(daughter, mother) and not is_image_of(dark, mother)
+  expect is_image_of(aged(dark, :old), mother)
+}
+
 test "any baby resembles any other, and nobody else" (a: Look, b: Look) {
   expect resembles(aged(a, :baby), b) == (b.age == :baby)
 }

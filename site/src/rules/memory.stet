@@ -1,6 +1,6 @@
 // The moss's idea of who is who. It sorts the faces that it sees into figures, each of which it
 // believes to be one person. This file knows nothing of the family, so it can't peek at the truth.
-import ./face { Look, difference, resembles }
+import ./face { Look, difference, is_image_of, resembles }
 
 // Figures are numbered in the order that the moss met them.
 pub type Figure = Int
@@ -168,9 +168,9 @@ spec fn is_owned_up_to(before: Sighting, after: Sighting, year: Int) -> Bool {
 }
 
 // These faces are no evidence against this guess, unless it's for a name that someone else had in
-// that old scene. The face that a name was first given to needs no defense.
+// that old scene. The face that a name was first given to needs no defense, and nor does its image.
 spec fn is_settled(all: [Sighting], guess: Sighting, faces: [Look], figures: [Figure]) -> Bool {
-  guess.is_first or every a, supposed in faces {
+  is_beyond_doubt(all, guess) or every a, supposed in faces {
     every b, rival in faces {
       if figures[a] == guess.figure and looks_more_like(guess.look, supposed, rival) {
         was_seen(all, figures[b], guess.year)
@@ -360,6 +360,7 @@ fn reconsidered(before: [Sighting], year: Int, faces: [Look], figures: [Figure])
   proved require nobody_is_doubled(before) and are_one_each(faces, figures)
   claim nobody_is_doubled(result) and result.size == before.size
   claim every i, after in result { is_fair(before[i], after, faces, figures) }
+  claim every i, after in result { is_kept_if_right(before, before[i], after) }
   claim every i, after in result { is_owned_up_to(before[i], after, year) }
   claim every after in result { is_settled(result, after, faces, figures) }
   claim terminates
@@ -373,6 +374,8 @@ fn reconsidered(before: [Sighting], year: Int, faces: [Look], figures: [Figure])
     invariant every i, after in sightings {
       is_fair(before[i], after, faces, figures) and after.corrections == before[i].corrections
     }
+
+    invariant every i, after in sightings { is_kept_if_right(before, before[i], after) }
   }
 
   spec settled = sightings
@@ -400,6 +403,7 @@ fn correct_in_turn(edit sightings: List<Sighting>, faces: [Look], figures: [Figu
     is_fair(before, sightings[i], faces, figures) and sightings[i].corrections == before.corrections
   }
 
+  claim every i, before in old sightings { is_kept_if_right(old sightings, before, sightings[i]) }
   claim result or every guess in sightings { is_settled(sightings, guess, faces, figures) }
   spec misfit_before = total_misfit(old sightings, faces, figures)
   claim if result { total_misfit(sightings, faces, figures) < misfit_before }
@@ -414,6 +418,10 @@ fn correct_in_turn(edit sightings: List<Sighting>, faces: [Look], figures: [Figu
         } else {
           sightings[i] == before
         }
+    }
+
+    invariant every i, before in old sightings {
+      is_kept_if_right(old sightings, before, sightings[i])
     }
 
     invariant has_changed
@@ -469,7 +477,7 @@ fn better_guess(all: [Sighting], sighting: Sighting, faces: [Look], figures: [Fi
     }
   }
 
-  if sighting.is_first { return none }
+  if is_beyond_doubt(all, sighting) { return none }
   supposed = faces[try figures.find(sighting.figure)]
   List
     .filled_by(faces.size, i => i)
@@ -478,6 +486,18 @@ fn better_guess(all: [Sighting], sighting: Sighting, faces: [Look], figures: [Fi
         and not was_seen(all, figures[i], sighting.year)
     )
     .min_by(i => difference(sighting.look, faces[i]))
+}
+
+// Whoever has a name in the room is only a guess too, and may be the one that's wrong. So that's
+// no reason to doubt an old face that's the image of the one that the name was first given to.
+fn is_beyond_doubt(all: [Sighting], guess: Sighting) -> Bool {
+  claim result
+    == (guess.is_first or any first in all {
+      first.is_first and first.figure == guess.figure and is_image_of(first.look, guess.look)
+    })
+
+  guess.is_first
+    or all.any(s => s.is_first and s.figure == guess.figure and is_image_of(s.look, guess.look))
 }
 
 fn was_seen(all: [Sighting], figure: Figure, year: Int) -> Bool {

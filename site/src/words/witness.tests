@@ -39,6 +39,8 @@ fn witnessed(house: Int, answers: [Bool]) -> Testimony {
         notes.push(Note { year, who, called })
         if not owners.has(called) { owners[called] = who }
       } else if notes[i].called != called {
+        // Only a mistake is ever corrected.
+        expect owners[notes[i].called] != notes[i].who
         notes[i].changes.push("I took {called} for {notes[i].called}, until {year}.")
         notes[i].called = called
       }
