@@ -38,3 +38,11 @@ test "a photograph counts as a face" {
   expect thoughts([1946, 2004]).last()
     == "Conker: Gone flat, and very still. But I know the brown eyes and broad nose."
 }
+
+test "a face is shown beside the one that it resembles, and not just the last with that name" {
+  // Janet in 1974 and Susan in 2000 are each one feature away from their mother in 1946.
+  susan = musings(played_in(298, [1946, 1967, 1974, 2000]))[0]
+  expect (susan.name, susan.likeness?.year) == ("Sloe", some(1946))
+  expect susan.thought
+    == "54 years, and hardly a day older. The same straight black hair and freckles."
+}
