@@ -1,4 +1,5 @@
-import ../rules/samples { house_seven, played_in }
+import ../rules/progress { House }
+import ../rules/samples { drawn_answers, house_seven, played_in }
 
 fn thoughts(wakings: [Int]) -> List<Text> {
   musings(house_seven(wakings)).map(musing => "{musing.name}: {musing.thought}")
@@ -45,4 +46,42 @@ test "a face is shown beside the one that it resembles, and not just the last wi
   expect (susan.name, susan.likeness?.year) == ("Sloe", some(1946))
   expect susan.thought
     == "54 years, and hardly a day older. The same straight black hair and freckles."
+}
+
+// Whatever is set beside a face resembles it, and a face that's known again had that name before.
+fn audit_likeness(musing: Musing, before: Memory, after: Memory) {
+  likeness = musing.likeness else {
+    expect musing.conclusion == :met
+    return
+  }
+
+  expect resembles(musing.face.look, likeness.look)
+  if musing.conclusion != :recognized { return }
+  namesakes = before.seen_as(musing.face.figure) + after.seen_as(musing.face.figure)
+  expect likeness.year < musing.face.year
+  expect namesakes.any(it => (it.year, it.look) == (likeness.year, likeness.look))
+}
+
+// Audits the thoughts after every waking.
+fn audit_musings(house: Int, answers: [Bool]) {
+  var life = Life(house)
+  for is_waking in answers {
+    if life.approaching() is none { break }
+    if not is_waking {
+      life.sleep()
+      continue
+    }
+
+    before = copy life.memory
+    life.wake()
+    for musing in musings(life) { audit_likeness(musing, before, life.memory) }
+  }
+}
+
+test "every thought is true of the faces beside it" (house: House, seed: u32) {
+  audit_musings(house, drawn_answers(seed))
+}
+
+test "they're true in 1000 houses" {
+  for house in 1..=1000 { audit_musings(house, drawn_answers(house)) }
 }
