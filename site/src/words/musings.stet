@@ -78,24 +78,33 @@ fn hair(look: Look) -> Text {
 }
 
 fn reunion(life: Life, face: Sighting) -> Musing {
-  last = copy life.memory.seen_as(face.figure).last_where(s => s.year < face.year)
-  thought = match last {
-    none => "I know that face from somewhere."
-    some(before) if is_photograph(life, before) =>
-      "Last time, behind glass. Now up and about again! I knew it was only a dry spell."
-    some(before) if is_photograph(life, face) =>
-      "Gone flat, and very still. But I know the {shared(before.look, face.look)}."
-    some(before) =>
-      what_has_changed(before.look, face.look, face.year - before.year, face.year + face.figure)
+  before = reminder(life.memory, face)
+  thought = if is_photograph(life, before) {
+    "In {before.year}, behind glass. Now up and about again! I knew it was only a dry spell."
+  } else if is_photograph(life, face) {
+    "Gone flat, and very still. But I know the {shared(before.look, face.look)}."
+  } else {
+    what_has_changed(before, face)
   }
 
   Musing {
     conclusion: :recognized,
     face,
-    likeness: last,
+    likeness: before,
     name: nickname(life.memory, face.figure),
     thought,
   }
+}
+
+// The latest old face with this name that this one resembles. Very rarely, the only one is a face
+// that has just lost the name, since the moss guesses first and has its second thoughts afterward.
+fn reminder(memory: Memory, face: Sighting) -> Sighting {
+  alike = memory.sightings.filter(s => s.year < face.year and resembles(s.look, face.look))
+  alike.last_where(s => s.figure == face.figure)
+    else alike.last_where(
+      s => s.corrections.any(it => (it.year, it.from) == (face.year, face.figure))
+    )
+    else panic("a face is only known again by a resemblance")
 }
 
 fn is_photograph(life: Life, sighting: Sighting) -> Bool {
@@ -112,7 +121,8 @@ const boasts: List<Text> = [
 ]
 
 // The moss comes back green after years of being brown, so it sees nothing odd in people doing so.
-fn what_has_changed(before: Look, now: Look, gap: Int, turn: Int) -> Text {
+fn what_has_changed(then: Sighting, face: Sighting) -> Text {
+  (before, now, gap) = (then.look, face.look, face.year - then.year)
   years = gap.with_noun("year", "years")
   match (before.age, now.age) {
     (:baby, _) if gap >= 2 => "{years} on, and no bigger. Some of us are slow growers."
@@ -122,11 +132,11 @@ fn what_has_changed(before: Look, now: Look, gap: Int, turn: Int) -> Text {
       "How that one has shot up! But there's no mistaking the {shared(before, now)}."
     (:grown | :old, :child) => "Much smaller than before. Well, I shrink too, when I'm dry."
     (:old, :grown) =>
-      "Gray when we last met, and now the color's back. Someone must have been watering."
+      "Gray in {then.year}, and now the color's back. Someone must have been watering."
     (:grown, :old) => "Gone gray, and in need of a good soak. But I know the {shared(before, now)}."
     (:grown, :grown) if gap >= 20 =>
       "{years}, and hardly a day older. The same {shared(before, now)}."
-    else => "The same {shared(before, now)}. {boasts[turn % boasts.size]}"
+    else => "The same {shared(before, now)}. {boasts[(face.year + face.figure) % boasts.size]}"
   }
 }
 

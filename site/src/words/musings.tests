@@ -48,6 +48,16 @@ test "a face is shown beside the one that it resembles, and not just the last wi
     == "54 years, and hardly a day older. The same straight black hair and freckles."
 }
 
+test "that may be a face which the same waking then gives another name" {
+  all = musings(played_in(3777, [1970, 1974, 1981, 1983, 1986, 1992, 1996]))
+  disowned = all.filter(it => it.conclusion == :corrected).map(it => it.face)
+  expect all.any(
+    it => it.likeness is some(old_face)
+      and disowned.has(old_face)
+      and old_face.figure != it.face.figure
+  )
+}
+
 // Whatever is set beside a face resembles it, and a face that's known again had that name before.
 fn audit_likeness(musing: Musing, before: Memory, after: Memory) {
   likeness = musing.likeness else {
