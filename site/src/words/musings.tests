@@ -40,6 +40,12 @@ test "a photograph counts as a face" {
     == "Conker: Gone flat, and very still. But I know the brown eyes and broad nose."
 }
 
+test "a second funeral photograph isn't taken for a recovery" {
+  // Nora died in 2003, and her daughter Helen in 2013.
+  expect musings(played_in(799, [1952, 2003, 2013])).last()?.thought
+    == "Behind glass in 2003, and behind glass still. Some dry spells are longer than others."
+}
+
 test "a face is shown beside the one that it resembles, and not just the last with that name" {
   // Janet in 1974 and Susan in 2000 are each one feature away from their mother in 1946.
   susan = musings(played_in(298, [1946, 1967, 1974, 2000]))[0]
