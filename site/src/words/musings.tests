@@ -78,6 +78,47 @@ fn audit_likeness(musing: Musing, before: Memory, after: Memory) {
   expect namesakes.any(it => (it.year, it.look) == (likeness.year, likeness.look))
 }
 
+// A face is in a frame if it's that of whoever died that year.
+fn is_framed(life: Life, sighting: Sighting) -> Bool {
+  :death(id) = life.family.entry(sighting.year).event else return false
+  (life.family.people[id].sex, life.family.people[id].features)
+    == (sighting.look.sex, sighting.look.features)
+}
+
+// A thought may be wrong about who someone is, but never about what's on show.
+fn audit_reunion(life: Life, musing: Musing, then: Sighting) {
+  (now, thought) = (musing.face, musing.thought)
+  (was_framed, is_framed_now) = (is_framed(life, then), is_framed(life, now))
+  for (words, is_so) in [
+    ("up and about", was_framed and not is_framed_now),
+    ("Gone flat", is_framed_now and not was_framed),
+    ("behind glass still", was_framed and is_framed_now),
+  ] {
+    expect thought.contains(words) == is_so
+  }
+
+  (before, after) = (then.look.age, now.look.age)
+  for (words, is_so) in [
+    ("Gone gray", before != :old and after == :old),
+    ("the color's back", before == :old and after != :old),
+    ("shot up", before == :child and after != :child),
+    ("Much smaller", before != :child and after == :child),
+    ("small", after is :baby | :child),
+    ("no bigger", before == after),
+    ("hardly a day older", before == after),
+    ("years", thought.contains("{now.year - then.year} years")),
+  ] {
+    expect is_so or not thought.contains(words)
+  }
+
+  for feature in "straight wavy curly copper flaxen chestnut black blue green hazel brown freckles".split(
+    ' '
+  ) {
+    if not thought.contains(feature) { continue }
+    expect described(then.look).contains(feature) and described(now.look).contains(feature)
+  }
+}
+
 // Audits the thoughts after every waking.
 fn audit_musings(house: Int, answers: [Bool]) {
   var life = Life(house)
@@ -90,7 +131,12 @@ fn audit_musings(house: Int, answers: [Bool]) {
 
     before = copy life.memory
     life.wake()
-    for musing in musings(life) { audit_likeness(musing, before, life.memory) }
+    for musing in musings(life) {
+      audit_likeness(musing, before, life.memory)
+      if musing.conclusion == :recognized and musing.likeness is some(then) {
+        audit_reunion(life, musing, then)
+      }
+    }
   }
 }
 
