@@ -79,12 +79,12 @@ fn hair(look: Look) -> Text {
 
 fn reunion(life: Life, face: Sighting) -> Musing {
   before = reminder(life.memory, face)
-  thought = if is_photograph(life, before) {
-    "In {before.year}, behind glass. Now up and about again! I knew it was only a dry spell."
-  } else if is_photograph(life, face) {
-    "Gone flat, and very still. But I know the {shared(before.look, face.look)}."
-  } else {
-    what_has_changed(before, face)
+  thought = match (is_photograph(life, before), is_photograph(life, face)) {
+    (true, true) => "Behind glass in {before.year}, and behind glass still. Some dry spells are longer than others."
+    (true, false) =>
+      "In {before.year}, behind glass. Now up and about again! I knew it was only a dry spell."
+    (false, true) => "Gone flat, and very still. But I know the {shared(before.look, face.look)}."
+    (false, false) => what_has_changed(before, face)
   }
 
   Musing {
