@@ -74,6 +74,14 @@ test "a mistake is corrected even if another correction has to free the name fir
   expect guesses(after([first, [daughter, aged(youngest, :child)], last])) == [0, 1, 1, 2, 0, 1, 2]
 }
 
+test "two faces in one scene aren't left with each other's names, wherever they stood" {
+  // This time the mother comes back gray, so the daughter's old face is more like the youngest's.
+  youngest = Look { ..daughter, features: Features { ..daughter.features, eyes: :hazel } }
+  (first, last) = ([mother, aged(daughter, :child)], [aged(mother, :old), daughter, youngest])
+  expect guesses(after([first, [aged(youngest, :child), daughter], last])) == [0, 1, 2, 1, 0, 1, 2]
+  expect guesses(after([first, [daughter, aged(youngest, :child)], last])) == [0, 1, 1, 2, 0, 1, 2]
+}
+
 test "of two figures that a face resembles, the closer wins" {
   expect guesses(after([[mother, daughter], [daughter], [mother]])) == [0, 1, 1, 0]
 }

@@ -1,5 +1,5 @@
 import ../rules/life { replay }
-import ../rules/samples { house_seven }
+import ../rules/samples { house_seven, played_in }
 
 fn passage_of(life: Life, year: Int) -> Passage {
   passages(life).first_where(passage => passage.from == year) else panic("no such passage")
@@ -18,6 +18,11 @@ test "a mistake that was caught is put right, and owned up to" {
   expect passage.memoir.starts_with("Sprout had a small bright hoop")
   expect passage.afterthoughts == ["I took Sprout for Wren, until 1975."]
   expect passage.mistakes == []
+}
+
+test "a mother and her little girl are told apart once they're seen together again" {
+  // These are Carol and Tess, in 1985 and then in 2004.
+  expect passage_of(played_in(1693, [1959, 1962, 1985, 1995, 2004]), 1985).mistakes == []
 }
 
 test "a baby is mistaken for other relatives too" {
