@@ -113,6 +113,9 @@ pub fn Memory.observe(edit self, year: Int, faces: [Look]) {
     is_settled(@sightings[..earlier], @sightings[i], faces, @figures_from(earlier))
   }
 
+  // Nor are two faces left waiting for each other's names.
+  claim nobody_is_crossed(@sightings[..earlier], faces, @figures_from(earlier))
+
   (figures, count) = @recognize(faces)
   var sightings = reconsidered(@sightings, year, faces, figures)
   for i, look in faces {
@@ -175,6 +178,33 @@ spec fn is_settled(all: [Sighting], guess: Sighting, faces: [Look], figures: [Fi
       if figures[a] == guess.figure and looks_more_like(guess.look, supposed, rival) {
         was_seen(all, figures[b], guess.year)
       }
+    }
+  }
+}
+
+spec fn nobody_is_crossed(all: [Sighting], faces: [Look], figures: [Figure]) -> Bool {
+  every one in all {
+    every other in all {
+      one.year != other.year
+        or not has_a_case(all, one, other.figure, faces, figures)
+        or not has_a_case(all, other, one.figure, faces, figures)
+    }
+  }
+}
+
+// These faces are evidence that an old guess should have been this other figure.
+spec fn has_a_case(
+  all: [Sighting],
+  guess: Sighting,
+  figure: Figure,
+  faces: [Look],
+  figures: [Figure],
+) -> Bool {
+  not is_beyond_doubt(all, guess) and any a, supposed in faces {
+    any b, rival in faces {
+      figures[a] == guess.figure
+        and figures[b] == figure
+        and looks_more_like(guess.look, supposed, rival)
     }
   }
 }
