@@ -57,7 +57,8 @@ given up, where right means that the face has the features of the one that its n
 It's also proved that evidence does bring a correction, to the closest rival, with two exceptions. The
 face that a name was first given to always keeps it, and so does any that shows no difference from it
 but age. And no face takes a name that someone else has in the same old scene, since the moss never
-believes that one person was in the room twice. That's proved too.
+believes that one person was in the room twice. But two faces that are each waiting for the other's name
+exchange them. Both of those are proved too.
 
 **The family's life continues consistently through every sleep.** It's proved that the chronicle has one
 entry for each year lived, in order, and that nobody is in the room before their birth or after their
@@ -87,7 +88,6 @@ pictures, and nothing checks what the sound is like.
 - The player hears real names in a scene, and the moss doesn't. Age is no evidence to it either, since it
   comes back green itself. A photograph at a funeral counts as a face, but those on the wall don't.
 - A name always belongs to the first face that it was given to.
-- The moss corrects one guess at a time, so two faces in one scene that have each other's names keep them.
 - A year holds one event, so a death or a homecoming may wait its turn, and the years can run out first.
   A parent who has posted the letter lives until their child comes home.
 - A child "would never have been born" unless the unwatched house has one with the same year of birth,

@@ -393,12 +393,14 @@ fn reconsidered(before: [Sighting], year: Int, faces: [Look], figures: [Figure])
   claim every i, after in result { is_kept_if_right(before, before[i], after) }
   claim every i, after in result { is_owned_up_to(before[i], after, year) }
   claim every after in result { is_settled(result, after, faces, figures) }
+  claim nobody_is_crossed(result, faces, figures)
   claim terminates
 
   var sightings = copy before
 
   // One correction can free the name that another was waiting for.
-  while correct_in_turn(edit sightings, faces, figures) {
+  while correct_in_turn(edit sightings, faces, figures)
+      or exchange_two(edit sightings, faces, figures) {
     decreases total_misfit(sightings, faces, figures)
     invariant nobody_is_doubled(sightings) and sightings.size == before.size
     invariant every i, after in sightings {
@@ -436,7 +438,11 @@ fn correct_in_turn(edit sightings: List<Sighting>, faces: [Look], figures: [Figu
   claim every i, before in old sightings { is_kept_if_right(old sightings, before, sightings[i]) }
   claim result or every guess in sightings { is_settled(sightings, guess, faces, figures) }
   spec misfit_before = total_misfit(old sightings, faces, figures)
-  claim if result { total_misfit(sightings, faces, figures) < misfit_before }
+  claim if result {
+    total_misfit(sightings, faces, figures) < misfit_before
+  } else {
+    sightings == old sightings
+  }
 
   var has_changed = false
   for at in 0..sightings.size {
@@ -466,6 +472,61 @@ fn correct_in_turn(edit sightings: List<Sighting>, faces: [Look], figures: [Figu
   }
 
   has_changed
+}
+
+// Two faces in one old scene may each be waiting for the other's name, and then neither can go
+// first. This has one such pair exchange names, and returns whether there was one.
+fn exchange_two(edit sightings: List<Sighting>, faces: [Look], figures: [Figure]) -> Bool {
+  proved require nobody_is_doubled(sightings) and are_one_each(faces, figures)
+  claim nobody_is_doubled(sightings) and sightings.size == (old sightings).size
+  claim every i, before in old sightings {
+    is_fair(before, sightings[i], faces, figures) and sightings[i].corrections == before.corrections
+  }
+
+  claim every i, before in old sightings { is_kept_if_right(old sightings, before, sightings[i]) }
+  claim if result {
+    total_misfit(sightings, faces, figures) < total_misfit(old sightings, faces, figures)
+  } else {
+    sightings == old sightings and nobody_is_crossed(sightings, faces, figures)
+  }
+
+  (i, j) = crossed_pair(sightings, faces, figures) else return false
+  (first, second) = (sightings[i].figure, sightings[j].figure)
+  sightings[i].figure = second
+  sightings[j].figure = first
+  true
+}
+
+fn crossed_pair(all: [Sighting], faces: [Look], figures: [Figure]) -> (Int, Int)? {
+  proved require are_one_each(faces, figures)
+  claim (result is none) == nobody_is_crossed(all, faces, figures)
+
+  for i, one in all {
+    for j, other in all {
+      if one.year == other.year
+          and would_rather_be(all, one, other.figure, faces, figures)
+          and would_rather_be(all, other, one.figure, faces, figures) {
+        return (i, j)
+      }
+    }
+  }
+
+  none
+}
+
+fn would_rather_be(
+  all: [Sighting],
+  guess: Sighting,
+  figure: Figure,
+  faces: [Look],
+  figures: [Figure],
+) -> Bool {
+  proved require are_one_each(faces, figures)
+  claim result == has_a_case(all, guess, figure, faces, figures)
+
+  supposed = figures.find(guess.figure) else return false
+  rival = figures.find(figure) else return false
+  is_evidence(guess.look, faces[supposed], faces[rival]) and not is_beyond_doubt(all, guess)
 }
 
 // How unlike the old faces are to those in the room whom they're taken for. Each correction lowers
