@@ -50,3 +50,29 @@ test "someone who had left home isn't mourned as if their chair were still warm"
 
   expect distant > 0
 }
+
+fn unwatched_script(house: Int, year: Int) -> Script {
+  family = replay(house, [false; 80]).family
+  true_script(family, family.entry(year))
+}
+
+test "Edith doesn't say that she took in the cat, when it was Martin" {
+  expect unwatched_script(7, 1985).chronicle.starts_with("Martin let a stray cat in")
+  expect unwatched_script(7, 1988).lines.last()?.text == "We took you in out of the snow."
+}
+
+test "Tess, who was born in the autumn, has her birthday in the autumn" {
+  expect [1978, 2017].map(year => unwatched_script(25, year).season) == [:autumn, :autumn]
+}
+
+test "nobody loses her job at ninety, or has her homework marked at four" {
+  expect unwatched_script(21, 2011).chronicle
+    == "Mabel was asked to leave the choir, and told everyone that it was her own idea."
+  expect unwatched_script(2, 1979).chronicle
+    == "Gemma looked at the moss through a glass, with help from Ruth, and reported a forest."
+}
+
+test "nobody has paid sixpence for a tree in 1986" {
+  expect unwatched_script(1083, 1986).lines.last()?.text
+    == "Kindling, then. That's good money gone."
+}
