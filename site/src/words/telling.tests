@@ -1,4 +1,6 @@
 import ../rules/life { Life, replay }
+import ../rules/progress { House }
+import ../rules/samples { drawn_answers }
 
 test "every event has a script whose speakers are in the room, and old enough to talk" (
   house: u16,
@@ -75,4 +77,49 @@ test "nobody loses her job at ninety, or has her homework marked at four" {
 test "nobody has paid sixpence for a tree in 1986" {
   expect unwatched_script(1083, 1986).lines.last()?.text
     == "Kindling, then. That's good money gone."
+}
+
+// Each of these words takes something for granted about the family, which has to be so.
+fn audit_words(family: Family, entry: Entry) {
+  script = true_script(family, entry)
+  words = ([script.omen, script.chronicle] + script.lines.map(line => line.text)).join(" ")
+  past = family.chronicle.filter(it => it.year < entry.year)
+  (lead, last) = (entry.cast[0], entry.cast[entry.cast.size - 1])
+  ages = entry.cast.map(id => entry.year - family.people[id].born)
+  leads_past = past.filter(it => it.cast.first() == lead)
+  birth = past.first_where(it => it.event == :birth and it.cast[1] == lead)
+  is_child_of_lead = past.any(it => it.event == :birth and it.cast[..2] == [lead, last])
+  for (phrase, is_so) in [
+    ("I took you in", leads_past.any(it => it.answer_to(:stray) == true)),
+    ("took you in", past.any(it => it.answer_to(:stray) == true and entry.year - it.year <= 16)),
+    ("the piano", not past.any(it => it.answer_to(:piano) == false)),
+    ("that dead stick", past.any(it => it.answer_to(:pear) == true)),
+    ("returned the can opener", leads_past.any(it => it.event == :parting)),
+    ("a doctor now", leads_past.any(it => it.answer_to(:scholarship) == true)),
+    ("back from New Zealand", leads_past.any(it => it.answer_to(:voyage) == false)),
+    ("I got your letter", past.any(it => it.answer_to(:letter) == true and it.cast == [last])),
+    ("Mum", is_child_of_lead),
+    ("Happy birthday", birth.map(it => true_script(family, it).season == script.season) else true),
+    (" job", ages[0] <= 65),
+    ("homework", ages[ages.size - 1] >= 6),
+    ("school project", ages[ages.size - 1] >= 6),
+    ("sixpence", entry.year <= 1971),
+  ] {
+    expect is_so or not words.contains(phrase)
+  }
+}
+
+fn audit_scripts(house: Int, answers: [Bool]) {
+  family = replay(house, answers).family
+  for entry in family.chronicle {
+    if entry.event != :quiet { audit_words(family, entry) }
+  }
+}
+
+test "what's said in a scene agrees with the life so far" (house: House, seed: u32) {
+  audit_scripts(house, drawn_answers(seed))
+}
+
+test "it agrees in 500 houses" {
+  for house in 1..=500 { audit_scripts(house, drawn_answers(house)) }
 }
