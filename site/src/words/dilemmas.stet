@@ -201,7 +201,7 @@ fn dilemma(matter: Matter, one: Role, other: Role, nth: Int) -> Dilemma {
         chronicle: "{one.name} planted a dead-looking stick in the yard. It was a pear tree.",
       },
       no: Ending {
-        line: "Kindling, then. That's sixpence gone.",
+        line: "Kindling, then. That's good money gone.",
         memoir: "{one.name} gave up on a twig. It was only asleep, and I could have said so.",
         chronicle: "{one.name} bought a pear sapling, took it for dead, and threw it out.",
       },

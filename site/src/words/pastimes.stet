@@ -111,7 +111,7 @@ pub fn pastime(kind: Pastime, one: Role, other: Role) -> Script {
       lines: [
         say(0, "Don't you dare, Bishop."),
         deed("The cat looks {one.them()} in the eye, and dares."),
-        say(0, "I took you in out of the snow."),
+        say(0, "We took you in out of the snow."),
       ],
       memoir: "The cat, who owns the house, poured me some milk. {one.name}, who works for the cat, cleared up.",
       chronicle: "The cat broke {one.name}'s milk jug, and was forgiven by evening.",
@@ -198,7 +198,11 @@ pub fn pastime(kind: Pastime, one: Role, other: Role) -> Script {
         say(0, "In here! No, nothing. Just a cold."),
       ],
       memoir: "{one.name} leaked a little, and then put on a different face for the others. Only I saw both.",
-      chronicle: "{one.name} lost {one.their()} job, and told nobody until {one.they()} had found another.",
+      chronicle: if one.age <= 65 {
+        "{one.name} lost {one.their()} job, and told nobody until {one.they()} had found another."
+      } else {
+        "{one.name} was asked to leave the choir, and told everyone that it was {one.their()} own idea."
+      },
     }
     :dancing => Script {
       splash: :wine,
@@ -245,14 +249,18 @@ pub fn pastime(kind: Pastime, one: Role, other: Role) -> Script {
       season: :spring,
       prop: :book,
       mood: :glad,
-      omen: "An enormous eye is hovering over me. Someone has a dropper full of rainwater, and homework.",
+      omen: "An enormous eye is hovering over me. Someone has a dropper full of rainwater, and a theory.",
       lines: [
         say(1, "It's moving! It's a whole forest!"),
         say(0, "It's been there since before you were born, {other.name}."),
         say(1, "Do you think it knows who we are?"),
       ],
       memoir: "{other.name} studied me through a glass, while {one.name} looked on. I studied them back. I think we understood each other perfectly.",
-      chronicle: "{other.name} did a school project on moss, with help from {one.name}, and got a B.",
+      chronicle: if other.age >= 6 {
+        "{other.name} did a school project on moss, with help from {one.name}, and got a B."
+      } else {
+        "{other.name} looked at the moss through a glass, with help from {one.name}, and reported a forest."
+      },
     }
     :fever => Script {
       splash: :suds,

@@ -40,6 +40,11 @@ pub fn script_naming(family: Family, entry: Entry, names: [Text]) -> Script {
     :visit(absence) => milestones.visit(one, other, absence)
     :last_day(is_sold) => milestones.last_day(one, is_sold)
     :crossroads(decision) => dilemmas.crossroads(decision, one, other, nth)
+    :everyday(:birthday) if people[entry.cast[0]].mother is not none => Script {
+      ..pastimes.pastime(:birthday, one, other),
+      // Someone who was born in the house has her birthday in the season of that scene.
+      season: true_script(family, family.entry(people[entry.cast[0]].born)).season,
+    }
     :everyday(kind) => pastimes.pastime(kind, one, other)
   }
 }
