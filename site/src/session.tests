@@ -45,6 +45,21 @@ test "starting over asks first, even while the years are going by" {
   expect when(tab) == "Spring 1946" and tab.is_visible("12 wakings left")
 }
 
+test "a question about leaving one house doesn't throw away another" {
+  set_time_limit(120s)
+  first = settle_in()
+  second = open_tab("/")
+  second.set_frame_rate(1)
+  first.click("Start over")
+  second.click("Start over")
+  press(second, "Leave")
+  second.type("House number", "9")
+  press(second, "Settle on the sill")
+  press(second, "Wake")
+  press(first, "Leave")
+  for tab in [first, second] { expect tab.is_visible("Awake, and green") }
+}
+
 test "a damaged save starts afresh, and a greedy one still gets twelve wakings" {
   tab = settle_in()
   tab.store(:local, "moss", `{"progress":{"house":0}}`)
