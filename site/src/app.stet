@@ -14,6 +14,7 @@ import ./views/window { Picture }
 action ask_to_leave() {
   skip if running
 
+  asked_about = copy session.progress
   detail = "This family's years can't be turned back. You'd begin again from 1946, here or in another house."
   if await dialog.confirm(
     "Leave this sill?",
@@ -22,7 +23,7 @@ action ask_to_leave() {
     decline: "Stay",
     is_destructive: true,
   ) {
-    session.leave_the_house()
+    session.leave_the_house(asked_about)
   }
 }
 

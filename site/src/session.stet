@@ -12,7 +12,7 @@ const longest_drift = 4s
 
 // Each answer is saved as it's given, so reloading the page doesn't turn back time.
 live saved = storage.slot("moss", Saved {}, on.outside_change: stop_drifting())
-live progress: Progress? = @saved.value.progress
+pub live progress: Progress? = @saved.value.progress
 
 pub live life: Life = replay(@progress?.house else 1, @progress?.answers else [])
 
@@ -43,13 +43,13 @@ pub live is_drifting = @drifting_year is not none
 pub live is_ready = not pause.running
 
 pub fn begin(house: House) {
-  @saved.set(Saved { progress: Progress { house } })
+  @saved.change(it => it.begin(house))
   pause(first_year)
 }
 
-pub fn leave_the_house() {
+pub fn leave_the_house(meant: Progress?) {
   stop_drifting()
-  @saved.set(Saved {})
+  @saved.change(it => it.leave(meant))
 }
 
 // Returns false if the move doesn't belong on this screen, or comes too soon after the last.

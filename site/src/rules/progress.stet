@@ -78,3 +78,22 @@ pub fn Progress.make(edit self, move: Move, screen: Screen) {
     else => {}
   }
 }
+
+// Another tab may have changed the save since the player last saw it. So beginning and leaving
+// never throw away a life but the one that the player meant to leave.
+pub fn Saved.begin(edit self, house: House) {
+  claim @progress == (old @progress else Progress { house })
+
+  @progress = Progress { house }
+}
+
+pub fn Saved.leave(edit self, meant: Progress?) {
+  spec is_that_life = old @progress is some(now)
+    and meant is some(then)
+    and now.house == then.house
+    and now.answers.size >= then.answers.size
+    and now.answers[..then.answers.size] == then.answers
+  claim if is_that_life { @progress is none } else { @progress == old @progress }
+
+  @progress = none
+}

@@ -37,7 +37,9 @@ pub view Ending(life: Life) {
       <p>
         "That was house number {life.house}. Give a friend the number, and see whom they think they met."
       </p>
-      <button class="primary" on.click={session.leave_the_house()}>"Find another sill"</button>
+      <button class="primary" on.click={session.leave_the_house(session.progress)}>
+        "Find another sill"
+      </button>
     </footer>
   </main>
 }
