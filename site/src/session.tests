@@ -60,11 +60,23 @@ test "a question about leaving one house doesn't throw away another" {
   for tab in [first, second] { expect tab.is_visible("Awake, and green") }
 }
 
+test "a house can still be left if another tab has played on in it meanwhile" {
+  first = settle_in()
+  second = open_tab("/")
+  second.set_frame_rate(1)
+  first.click("Start over")
+  press(second, "Wake")
+  press(first, "Leave")
+  for tab in [first, second] { expect tab.is_visible("Settle on the sill") }
+}
+
 test "a damaged save starts afresh, and a greedy one still gets twelve wakings" {
   tab = settle_in()
   tab.store(:local, "moss", `{"progress":{"house":0}}`)
   tab.reload()
   expect tab.is_visible("Settle on the sill")
+  playing.begin(tab)
+  expect when(tab) == "Spring 1946"
   playing.restore(tab, [true; 30], :feeling)
   expect tab.is_visible("0 wakings left") and tab.count(css(".track .woke")) == 12
   expect tab.is_visible("Eighty years have passed") and not tab.is_visible("Wake")

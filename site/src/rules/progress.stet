@@ -84,7 +84,7 @@ pub fn Progress.make(edit self, move: Move, screen: Screen) {
 pub fn Saved.begin(edit self, house: House) {
   claim @progress == (old @progress else Progress { house })
 
-  @progress = Progress { house }
+  if @progress is none { @progress = Progress { house } }
 }
 
 pub fn Saved.leave(edit self, meant: Progress?) {
@@ -95,5 +95,6 @@ pub fn Saved.leave(edit self, meant: Progress?) {
     and now.answers[..then.answers.size] == then.answers
   claim if is_that_life { @progress is none } else { @progress == old @progress }
 
-  @progress = none
+  (some(current), some(seen)) = (@progress, meant) else return
+  if current.house == seen.house and current.answers.starts_with(seen.answers) { @progress = none }
 }
