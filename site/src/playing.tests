@@ -1,7 +1,7 @@
 // These are the steps that the page's tests share. They play in house 7.
 import json
 import test_tabs { BrowserTab, css, open_tab, wait }
-import ./rules/progress { Step }
+import ./rules/progress { House, Progress, Saved, Step }
 
 pub fn settle_in() -> BrowserTab {
   tab = open_tab("/")
@@ -43,6 +43,12 @@ pub fn color_at(tab: BrowserTab, x: F64, y: F64) -> (Int, Int, Int) {
   scale = tab.bounding_box(css("#picture")).width / 960.0
   color = tab.color_at(css("#picture"), x * scale, y * scale)
   (color.r, color.g, color.b)
+}
+
+// The page hears this as another tab's save.
+pub fn save_elsewhere(tab: BrowserTab, house: Int, answers: [Bool], step: Step) {
+  progress = Progress { house: House(house), answers: copy answers, step }
+  tab.store(:local, "moss", json.encode(Saved { progress }))
 }
 
 // Reopens the page as if these answers had been given in house 7.

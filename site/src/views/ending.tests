@@ -39,6 +39,20 @@ test "the page shows the mistakes that were caught, and who is owed to the moss"
   expect tab.texts(css(".closing .memoir p"))[0].starts_with("I knew 6 people. Wren I knew")
 }
 
+test "a tab that finds another house's ending in the save shows that family in its pictures" {
+  tab = memoir_after([0])
+  keepsake = css(".memoir canvas")
+  box = tab.bounding_box(keepsake)
+  (x, y) = (0.36 * box.width, 0.354 * box.height)
+
+  // This is the wife's forehead. Edith in house 7 is paler than Mabel in house 262.
+  test_tabs.wait(2s)
+  expect tab.color_at(keepsake, x, y).r == 239
+  playing.save_elsewhere(tab, 262, List.filled_by(45, i => i == 0), :reading)
+  test_tabs.wait(2s)
+  expect tab.color_at(keepsake, x, y).r == 217
+}
+
 test "a moss that never woke has a very short memoir" {
   tab = memoir_after([])
   expect tab.texts(css(".tally dd")) == ["0 of 12", "0 of 12", "0 of 0", "0"]
