@@ -1,5 +1,6 @@
-import test_tabs { css, open_tab, wait }
+import test_tabs { BrowserTab, css, open_tab, wait }
 import ./playing { press, settle_in, when }
+import ./rules/progress { Step }
 
 with test_tabs
 
@@ -68,6 +69,40 @@ test "a house can still be left if another tab has played on in it meanwhile" {
   press(second, "Wake")
   press(first, "Leave")
   for tab in [first, second] { expect tab.is_visible("Settle on the sill") }
+}
+
+// All the words on show, and a point in the first canvas of each kind that's painted only once.
+fn appearance(tab: BrowserTab) -> (Text, List<Int>) {
+  wait(5s)
+  var reds = List<Int>()
+  for target in [
+    css(".lines li:first-child canvas"),
+    css(".musings li:first-child figure:first-child canvas"),
+    css(".acquaintances li:first-child figure:first-child canvas"),
+    css(".memoir canvas"),
+    css(".household ul:first-of-type li:first-child canvas"),
+  ] {
+    if tab.count(target) == 0 { continue }
+    box = tab.bounding_box(target)
+    reds.push(tab.color_at(target, 0.36 * box.width, 0.4 * box.height).r)
+  }
+
+  (tab.screen(), reds)
+}
+
+test "when the save jumps to another house, each screen looks as it would after a reload" {
+  set_time_limit(180s)
+  tab = open_tab("/")
+  for step in Step.all {
+    answers = List.filled_by(if step == :reading { 45 } else { 1 }, i => i == 0)
+    playing.restore(tab, answers, step)
+    before = appearance(tab)
+    playing.save_elsewhere(tab, 262, answers, step)
+    jumped = appearance(tab)
+    tab.reload()
+    tab.set_frame_rate(1)
+    expect jumped == appearance(tab) and jumped.1 != before.1
+  }
 }
 
 test "a damaged save starts afresh, and a greedy one still gets twelve wakings" {
