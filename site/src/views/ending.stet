@@ -96,8 +96,10 @@ fn paint_keepsake(canvas: HTMLCanvasElement, life: Life, year: Int) {
   paint_kitchen(pen, tableau_of(life.family, life.family.entry(year)), long_after, 0.0)
 }
 
+// A keepsake is painted once, so its key replaces it if the life is another one.
 view Keepsake(life: Life, year: Int) {
   <canvas
+    key={(life.house, copy life.wakings)}
     width="480"
     height="300"
     role="img"
