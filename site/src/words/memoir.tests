@@ -55,6 +55,13 @@ test "the last words count people as the moss did, and as they were" {
     == "12 people lived in the house, and the moss saw none of them."
 }
 
+test "a moss that met just one person doesn't speak of her as one of several" {
+  expect last_words(house_seven([1949])).0
+    .starts_with("I knew 1 person, Wren, and only for a moment.")
+  expect last_words(house_seven([1949, 1962])).0
+    .starts_with("I knew 1 person, Wren, for 13 years, and would know that face anywhere.")
+}
+
 test "a yes to one suitor means children who wouldn't have been born" {
   life = house_seven([2005])
   children = life.family.people.filter(person => person.born > 2005).map(person => person.name)
