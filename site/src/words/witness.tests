@@ -123,9 +123,12 @@ fn audit_last_words(it: Testimony) {
 
   name = it.owners.keys().filter(name => years_known(it.notes, name) == longest)[0]
   expect memoir.starts_with("I knew {it.owners.size} p")
-  expect memoir.contains(
-    if longest == 0 { "{name} among them" } else { "{name} I knew the longest, for {longest} year" }
-  )
+  expect memoir.contains(match (it.owners.size, longest) {
+    (1, 0) => "person, {name}, and only for a moment"
+    (1, _) => "person, {name}, for {longest} year"
+    (_, 0) => "{name} among them"
+    else => "{name} I knew the longest, for {longest} year"
+  })
 
   var behind = List<Text>()
   for note in it.notes.filter(note => note.called == name) {
@@ -184,6 +187,10 @@ fn audit_names(it: Testimony) {
 
 test "the ending is right about who was who" (house: House, seed: u32) {
   audit_names(witnessed(house, drawn_answers(seed)))
+}
+
+test "it's right for a moss that woke only once or twice" (house: House, first: u8, second: u8) {
+  audit_names(witnessed(house, List.filled_by(80, i => i == first % 35 or i == second % 35)))
 }
 
 test "it's right in 500 houses, which between them have every kind of mistake" {
