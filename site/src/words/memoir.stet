@@ -155,10 +155,12 @@ pub fn last_words(life: Life) -> (Text, Text) {
   span = years_known(life, dearest)
   known = life.memory.figure_count.with_noun("person", "people")
   behind = verdict.people_behind(guesses, dearest).map(id => life.family.people[id].name)
-  memoir = if span == 0 {
-    "I knew {known}, {name} among them, and only for a moment."
-  } else {
-    "I knew {known}. {name} I knew the longest, for {span.with_noun("year", "years")}, and would know anywhere."
+  years = span.with_noun("year", "years")
+  memoir = match (life.memory.figure_count, span) {
+    (1, 0) => "I knew {known}, {name}, and only for a moment."
+    (1, _) => "I knew {known}, {name}, for {years}, and would know that face anywhere."
+    (_, 0) => "I knew {known}, {name} among them, and only for a moment."
+    else => "I knew {known}. {name} I knew the longest, for {years}, and would know anywhere."
   }
 
   truth = if behind.size == 1 {
