@@ -63,6 +63,19 @@ pub fn Progress.make(edit self, move: Move, screen: Screen) {
     @step == if move == :wake { :watching } else { :feeling }
   }
 
+  // Going on leads from a scene to the moss's thoughts, from those to whatever is next, and from
+  // the last sleep to the memoir. So the player is never stuck, and is shown nothing twice.
+  claim if move == :go_on {
+    @step == match screen {
+      :scene(_) => Step.musing
+      :musing(_) => Step.feeling
+      :last_sleep => Step.reading
+      else => old @step
+    }
+  }
+
+  claim if move != :go_on and screen is not :omen(_) { @step == old @step }
+
   match (screen, move) {
     (:omen(_), :wake) => {
       @answers.push(true)
