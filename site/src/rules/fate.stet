@@ -34,8 +34,7 @@ pub fn next_entry(house: Int, family: Family) -> Entry {
   claim result.mind() != :swayed
 
   for thread in Thread.all {
-    // Each thread has its own dice, so that a nudge changes only what follows from it.
-    var dice = random.stream(house, family.year() * Thread.all.size + Int(thread))
+    var dice = dice_for(house, family, thread)
     var entry = propose(thread, family, edit dice) else continue
     entry.has_splash =
       dice.chance(splash_chance(entry.event)) or dry_years(family) >= longest_dry_spell
@@ -43,6 +42,11 @@ pub fn next_entry(house: Int, family: Family) -> Entry {
   }
 
   Entry { year: family.year(), event: :quiet }
+}
+
+// Each thread has its own dice, so that a nudge changes only what follows from it.
+fn dice_for(house: Int, family: Family, thread: Thread) -> Rng {
+  random.stream(house, family.year() * Thread.all.size + Int(thread))
 }
 
 fn propose(thread: Thread, family: Family, edit dice: Rng) -> Entry? {
@@ -204,7 +208,9 @@ fn letter(family: Family, edit dice: Rng) -> Entry? {
   quarrel = family.entry(try family.year_of(:quarrel))
   is_due = family.year() >= quarrel.year + dice.between(5, 10)
   if not is_due or not family.decisions(:letter).is_empty() { return none }
-  crossroads(family, :letter, [quarrel.cast[1]], edit dice)
+  parent = quarrel.cast[1]
+  if family.has_died(parent) { return none }
+  crossroads(family, :letter, [parent], edit dice)
 }
 
 fn homecoming(family: Family) -> Entry? {

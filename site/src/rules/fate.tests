@@ -139,6 +139,25 @@ test "decisions have their consequences" (house: u16, greens: u16) {
   audit_consequences(lived(house, greens))
 }
 
+// next_entry passes over a proposal that would contradict the chronicle. That keeps the chronicle
+// sound, but would turn a slip in any thread into an event that quietly never happens.
+test "no thread proposes something that has to be passed over" {
+  for house in 1..=500 {
+    var family = Family()
+    for entry in lived(house, u16.wrap(house * 40503)).chronicle {
+      for thread in Thread.all {
+        var dice = dice_for(house, family, thread)
+        proposal = propose(thread, family, edit dice) else continue
+        expect family.allows(proposal)
+        break
+      }
+
+      if not family.allows(entry) { panic("this year has been lived once already") }
+      family.record(entry)
+    }
+  }
+}
+
 // Audits every chronicle that this house could have, and returns how many there are.
 fn audit_every_nudging(house: Int) -> Int {
   var unfinished: List<Family> = [Family()], count = 0
