@@ -34,8 +34,10 @@ and takes exactly one answer, and that nothing else is offered. Which years have
 **Time only moves forward.** It's proved that neither waking nor sleeping changes a year that has been
 lived, that each waking is later than the last, and that no move takes back an answer. The page replays
 the life after each answer, and it's proved that this gives the life that it had, carried on by that one
-waking or sleep. That a reload or a second tab can't take an answer back is only tested. Starting over
-abandons the life for a new one.
+waking or sleep. That a reload or a second tab can't take an answer back is only tested, and needs the
+answer to have been saved. Starting over abandons the life for a new one. It's proved that beginning
+never replaces a saved life, and that leaving erases only the one that it's given. That the page gives it
+the one that the player was asked about is only tested.
 
 **The moss identifies people solely by resemblance.** Its memory is given looks, and never a name or an
 id. These are proved:
@@ -48,17 +50,20 @@ id. These are proved:
 - A baby resembles all babies and nobody else. Anyone older resembles themselves at any age from
   childhood on, and never the other sex or someone who differs in two visible features.
 
-How a tie is settled, and the names that the moss makes up, are only tested.
+How a tie is settled, and the names that the moss makes up, are only tested. So is that its thoughts set
+each face beside one that it resembles, and say nothing false about what's on show.
 
 **It keeps a mistake until evidence corrects it.** Evidence is two people side by side: the one whom an
-old face was taken for, and another who resembles it and looks more like it. It's proved that no guess
-changes without that, and that each change is noted once. It's proved that a guess that's right is never
-given up, where right means that the face has the features of the one that its name was first given to.
-It's also proved that evidence does bring a correction, to the closest rival, with two exceptions. The
-face that a name was first given to always keeps it, and so does any that shows no difference from it
-but age. And no face takes a name that someone else has in the same old scene, since the moss never
-believes that one person was in the room twice. But two faces that are each waiting for the other's name
-exchange them. Both of those are proved too.
+old face was taken for, and another who resembles it and looks more like it. These are proved:
+
+- No guess changes without evidence, and each change is noted once.
+- A right guess is never given up, where right means that the face has the features of the one that its
+  name was first given to. A wrong guess may be changed for another wrong one.
+- Evidence does bring a correction, to the closest rival, with two exceptions. The face that a name was
+  first given to always keeps it, and so does any that shows no difference from it but age. And no face
+  takes a name that someone else keeps in the same old scene, since the moss never believes that one
+  person was in the room twice.
+- Two faces in one old scene are never left waiting for each other's names.
 
 **The family's life continues consistently through every sleep.** It's proved that the chronicle has one
 entry for each year lived, in order, and that nobody is in the room before their birth or after their
@@ -72,6 +77,9 @@ their consequences, as when a posted letter brings a homecoming in the first yea
 tries them in a few hundred houses, and slow/every_house.sh in all 9999, under every set of nudges. That
 the years after a nudge depend only on the nudges, and not on which other scenes were watched, is only
 tested, against a plain model.
+
+That no proposal is in fact passed over is tested in 500 houses. So is that the scenes' words agree with
+the chronicle, for a list of phrases that speak of the past or of someone's age.
 
 **The ending tells the truth.** That's only tested, in several hundred houses with drawn answers. Who was
 mistaken for whom is checked against a witness who takes notes through the game and knows people by their
@@ -93,6 +101,21 @@ pictures, and nothing checks what the sound is like.
 - A child "would never have been born" unless the unwatched house has one with the same year of birth,
   face and forebears. So another father makes another child, even with the same name, and another name
   doesn't.
+
+## Questions for the owner
+
+The figures are from games with drawn answers.
+
+- **Should the last years tie up loose ends?** In about 1 life in 25, a yes in 2020 or later has no wedding
+  by 2025. Far more rarely, a late letter has no homecoming (1 in 2,000), or an ignored cough no death (1 in
+  600). The chronicle just stops. Making room for these would change those families, and their saved games.
+- **Should "Find another sill" ask first?** It erases the finished memoir at once, though "Start over" asks.
+- **Should the game stop when it can't save?** It says so and goes on, and a reload then goes back to the
+  last answer that was saved.
+- **Should the moss guess again after its second thoughts?** In about 1 life in 2,000, a face in the room
+  gets a name from an old face that loses it in the same waking. The moss keeps that guess.
+- **Should three faces be able to pass their names round?** Only two can exchange. No life in 250,000 had
+  three that were waiting for one another.
 
 ## The code
 
