@@ -139,3 +139,14 @@ test "the game goes on if the storage fills up partway" {
   for _ in 0..3 { press(tab, "Sleep on") }
   expect when(tab) == "Summer 1955"
 }
+
+test "a house can be left, and another begun, though answers have gone unsaved" {
+  set_time_limit(120s)
+  tab = settle_in()
+  tab.set_storage_full(true)
+  press(tab, "Wake")
+  tab.click("Start over")
+  press(tab, "Leave")
+  playing.begin(tab)
+  expect when(tab) == "Spring 1946" and tab.is_visible("12 wakings left")
+}
