@@ -102,20 +102,21 @@ pictures, and nothing checks what the sound is like.
   face and forebears. So another father makes another child, even with the same name, and another name
   doesn't.
 
-## Questions for the owner
+## Limits
 
-The figures are from games with drawn answers.
+The owner has settled these. The figures are from games with drawn answers.
 
-- **Should the last years tie up loose ends?** In about 1 life in 25, a yes in 2020 or later has no wedding
-  by 2025. Far more rarely, a late letter has no homecoming (1 in 2,000), or an ignored cough no death (1 in
-  600). The chronicle just stops. Making room for these would change those families, and their saved games.
-- **Should "Find another sill" ask first?** It erases the finished memoir at once, though "Start over" asks.
-- **Should the game stop when it can't save?** It says so and goes on, and a reload then goes back to the
-  last answer that was saved.
-- **Should the moss guess again after its second thoughts?** In about 1 life in 2,000, a face in the room
+- **The chronicle stops in 2025,** even if a wedding, a homecoming or a death is still to come. In about 1
+  life in 25, a yes in 2020 or later has no wedding. Far more rarely, a late letter has no homecoming (1 in
+  2,000), or an ignored cough no death (1 in 600).
+- **When it can't save, the game warns and goes on.** A reload then goes back to the last answer that was
+  saved.
+- **The moss doesn't guess again after its second thoughts.** In about 1 life in 2,000, a face in the room
   gets a name from an old face that loses it in the same waking. The moss keeps that guess.
-- **Should three faces be able to pass their names round?** Only two can exchange. No life in 250,000 had
-  three that were waiting for one another.
+- **Two faces can exchange names, and three can't pass them round.** No life in 250,000 had three that were
+  waiting for one another.
+- **A right guess is never given up,** even against evidence. So a face that differs from its name's first
+  face only in age is never corrected.
 
 ## The code
 
