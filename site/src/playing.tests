@@ -51,6 +51,10 @@ pub fn save_elsewhere(tab: BrowserTab, house: Int, answers: [Bool], step: Step) 
   tab.store(:local, "moss", json.encode(Saved { progress }))
 }
 
+pub fn saved_progress(tab: BrowserTab) -> Progress? {
+  json.decode<Saved>(try tab.stored(:local, "moss")).progress
+}
+
 // Reopens the page as if these answers had been given in house 7.
 pub fn restore(tab: BrowserTab, answers: [Bool], step: Step) {
   tab.store(

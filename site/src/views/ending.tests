@@ -1,5 +1,6 @@
 import test_tabs { BrowserTab, css, open_tab }
 import ../playing { press, restore, settle_in, wake_through }
+import ../rules/samples { played_in }
 
 with test_tabs
 
@@ -8,6 +9,16 @@ fn memoir_after(wakings: [Int]) -> BrowserTab {
   tab = open_tab("/")
   restore(tab, List.filled_by(45, i => wakings.has(i)), :feeling)
   press(tab, "Read the memoir")
+  tab
+}
+
+// Opens the ending of a game in this house, in which the moss woke in just these years.
+fn memoir_of(house: Int, wakings: [Int]) -> BrowserTab {
+  splashes = played_in(house, wakings).family.chronicle.filter(entry => entry.has_splash)
+  tab = open_tab("/")
+  tab.set_frame_rate(1)
+  playing.save_elsewhere(tab, house, splashes.map(entry => wakings.has(entry.year)), :reading)
+  expect tab.texts(css(".waking .record b")) == wakings.map(year => "{year}")
   tab
 }
 
@@ -61,6 +72,50 @@ test "a moss that never woke has a very short memoir" {
     "It was a quiet house. I don't believe that anybody lived there.",
   ]
   expect tab.count(css(".unseen")) == 12
+}
+
+test "finding another sill asks first, and the memoir goes only if the player leaves" {
+  set_time_limit(120s)
+  tab = memoir_of(42, [1997])
+  memoir = tab.texts(css(".book p"))
+  saved = tab.stored(:local, "moss")
+  for is_by_key in [false, true] {
+    tab.click("Find another sill")
+    expect tab.is_visible("Leave this sill?")
+    expect tab.is_visible(
+      "This memoir will be lost. You'd begin again from 1946, here or in another house."
+    )
+    if is_by_key { tab.press("escape") } else { tab.click("Stay") }
+    expect not tab.is_visible("Leave this sill?")
+    expect tab.texts(css(".book p")) == memoir and tab.stored(:local, "moss") == saved
+    tab.reload()
+    expect tab.texts(css(".book p")) == memoir
+  }
+
+  tab.click("Find another sill")
+  tab.click("Leave")
+  expect tab.is_visible("Settle on the sill")
+  tab.reload()
+  expect tab.is_visible("Settle on the sill")
+}
+
+test "a question about leaving a memoir doesn't throw away a game that was begun since" {
+  set_time_limit(120s)
+  first = memoir_of(42, [1997])
+  second = open_tab("/")
+  first.click("Find another sill")
+  second.click("Find another sill")
+  second.click("Leave")
+  playing.begin(second)
+  press(second, "Wake")
+  first.click("Leave")
+  first.reload()
+  for tab in [first, second] {
+    expect tab.is_visible("Awake, and green") and tab.is_visible("11 wakings left")
+  }
+
+  progress = playing.saved_progress(first)
+  expect progress?.house == 7 and progress?.answers == [true]
 }
 
 test "a whole game: twelve wakings, a long last sleep, the memoir, and another sill" {
