@@ -11,6 +11,17 @@ import ./views/ending { Ending }
 import ./views/musings { Acquaintances, Foretaste, Musings }
 import ./views/window { Picture }
 
+// On every screen, a saved life is erased only once the player has agreed to leave. The only other
+// ways to its save are beginning and making a move, and neither of those loses a life.
+claim before session.leave_the_house(_) { dialog.confirm("Leave this sill?") returned true }
+
+claim never uses Storage.set except [
+  session.begin,
+  session.make,
+  session.leave_the_house,
+  sound.toggle,
+]
+
 action ask_to_leave() {
   skip if running
 
