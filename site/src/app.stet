@@ -22,11 +22,11 @@ claim never uses Storage.set except [
   sound.toggle,
 ]
 
-action ask_to_leave() {
+action ask_to_leave(warning: Text) {
   skip if running
 
   asked_about = copy session.progress
-  detail = "This family's years can't be turned back. You'd begin again from 1946, here or in another house."
+  detail = "{warning} You'd begin again from 1946, here or in another house."
   if await dialog.confirm(
     "Leave this sill?",
     detail: detail,
@@ -50,7 +50,7 @@ task return_to_top {
 view Page() {
   <div id="top" class="page dark" on.keydown={hear_key(event)}>
     <Header/>
-    if session.screen == :memoir { <Ending life={session.life}/> } else { <Game/> }
+    if session.screen == :memoir { <Ending life={session.life} on.leave={ask_to_leave("This memoir will be lost.")}/> } else { <Game/> }
     <dialog.ConfirmDialog/>
     <tooltips.Tooltips/>
   </div>
@@ -76,7 +76,7 @@ view Header() {
         class="ghost icon"
         aria-label="Start over"
         data-tip="Start over"
-        on.click={ask_to_leave()}
+        on.click={ask_to_leave("This family's years can't be turned back.")}
       >
         <Icon name={icons.door_open}/>
       </button>

@@ -36,6 +36,9 @@ test "two tabs share one life, and can't both answer a splash" {
 test "starting over asks first, even while the years are going by" {
   tab = settle_in()
   press(tab, "Start over")
+  expect tab.is_visible(
+    "This family's years can't be turned back. You'd begin again from 1946, here or in another house."
+  )
   press(tab, "Stay")
   expect when(tab) == "Spring 1946"
   tab.click("Sleep on")

@@ -5,12 +5,11 @@ import ../paint/tableau { tableau_of }
 import ../rules/life { Life }
 import ../rules/newcomers { surname }
 import ../rules/verdict
-import ../session
 import ../words/household { generations }
 import ../words/memoir { Passage, last_words, legacy, passages }
 import ./portrait { Portrait }
 
-pub view Ending(life: Life) {
+pub view Ending(life: Life, on.leave) {
   live closing = last_words(life)
 
   <main id="panel" class="ending" tabindex="-1">
@@ -37,9 +36,7 @@ pub view Ending(life: Life) {
       <p>
         "That was house number {life.house}. Give a friend the number, and see whom they think they met."
       </p>
-      <button class="primary" on.click={session.leave_the_house(session.progress)}>
-        "Find another sill"
-      </button>
+      <button class="primary" on.click={on.leave()}>"Find another sill"</button>
     </footer>
   </main>
 }

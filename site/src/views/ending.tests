@@ -127,6 +127,7 @@ test "a whole game: twelve wakings, a long last sleep, the memoir, and another s
   expect tab.is_visible("Eighty years have passed") and tab.texts(css(".year")) == ["2025"]
   press(tab, "Read the memoir")
   expect tab.count(css(".waking")) == 12
-  press(tab, "Find another sill")
+  tab.click("Find another sill")
+  press(tab, "Leave")
   expect tab.is_visible("Settle on the sill")
 }
