@@ -64,6 +64,20 @@ test "a question about leaving one house doesn't throw away another" {
   for tab in [first, second] { expect tab.is_visible("Awake, and green") }
 }
 
+test "nor does it throw away a new life in the same house" {
+  set_time_limit(120s)
+  first = settle_in()
+  second = open_tab("/")
+  second.set_frame_rate(1)
+  first.click("Start over")
+  second.click("Start over")
+  press(second, "Leave")
+  playing.begin(second)
+  press(second, "Wake")
+  press(first, "Leave")
+  for tab in [first, second] { expect tab.is_visible("Awake, and green") }
+}
+
 test "a house can still be left if another tab has played on in it meanwhile" {
   first = settle_in()
   second = open_tab("/")
