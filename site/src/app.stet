@@ -25,7 +25,7 @@ claim never uses Storage.set except [
 action ask_to_leave(warning: Text) {
   skip if running
 
-  asked_about = copy session.progress
+  asked_about = copy session.save
   detail = "{warning} You'd begin again from 1946, here or in another house."
   if await dialog.confirm(
     "Leave this sill?",

@@ -12,7 +12,8 @@ const longest_drift = 4s
 
 // Each answer is saved as it's given, so reloading the page doesn't turn back time.
 live saved = storage.slot("moss", Saved {}, on.outside_change: stop_drifting())
-pub live progress: Progress? = @saved.value.progress
+pub live save: Saved = @saved.value
+live progress: Progress? = @save.progress
 
 pub live life: Life = replay(@progress?.house else 1, @progress?.answers else [])
 
@@ -47,7 +48,7 @@ pub fn begin(house: House) {
   pause(first_year)
 }
 
-pub fn leave_the_house(meant: Progress?) {
+pub fn leave_the_house(meant: Saved) {
   stop_drifting()
   @saved.change(it => it.leave(meant))
 }

@@ -134,6 +134,15 @@ test "a damaged save starts afresh, and a greedy one still gets twelve wakings" 
   expect tab.is_visible("Eighty years have passed") and not tab.is_visible("Wake")
 }
 
+test "a memoir that was saved without a count of lives opens, and can be left" {
+  tab = open_tab("/")
+  playing.restore(tab, [true; 12], :reading)
+  expect tab.count(css(".waking")) == 12
+  tab.click("Find another sill")
+  tab.click("Leave")
+  expect playing.saved_progress(tab) is none
+}
+
 test "a save can't skip ahead to the truth" {
   tab = settle_in()
   playing.restore(tab, [false], :reading)

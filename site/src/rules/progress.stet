@@ -9,7 +9,8 @@ pub type Step = feeling | watching | musing | reading
 
 pub data Progress { house: House, answers: List<Bool> = [], step: Step = :feeling }
 
-pub data Saved { progress: Progress? = none }
+// The count tells a life from an earlier one in the same house, with the same answers.
+pub data Saved { progress: Progress? = none, lives_begun: Int = 0 }
 
 Saved is Json
 Progress is Json
@@ -96,18 +97,24 @@ pub fn Progress.make(edit self, move: Move, screen: Screen) {
 // never throw away a life but the one that the player meant to leave.
 pub fn Saved.begin(edit self, house: House) {
   claim @progress == (old @progress else Progress { house })
+  claim @lives_begun == old @lives_begun + if old @progress is none { 1 } else { 0 }
 
-  if @progress is none { @progress = Progress { house } }
+  if @progress is not none { return }
+  @progress = Progress { house }
+  @lives_begun += 1
 }
 
-pub fn Saved.leave(edit self, meant: Progress?) {
+pub fn Saved.leave(edit self, meant: Saved) {
   spec is_that_life = old @progress is some(now)
-    and meant is some(then)
+    and meant.progress is some(then)
+    and old @lives_begun == meant.lives_begun
     and now.house == then.house
     and now.answers.size >= then.answers.size
     and now.answers[..then.answers.size] == then.answers
   claim if is_that_life { @progress is none } else { @progress == old @progress }
+  claim @lives_begun == old @lives_begun
 
-  (some(current), some(seen)) = (@progress, meant) else return
+  if @lives_begun != meant.lives_begun { return }
+  (some(current), some(seen)) = (@progress, meant.progress) else return
   if current.house == seen.house and current.answers.starts_with(seen.answers) { @progress = none }
 }

@@ -23,7 +23,7 @@ test "however tabs take turns, leaving erases just the life that was asked about
       else => {
         if questions.is_empty() { continue }
         question = questions.remove(dice.below(questions.size))
-        saved.leave(question.seen.progress)
+        saved.leave(question.seen)
         expect saved.progress == if question.nth_life == lives { none } else { before.progress }
       }
     }
