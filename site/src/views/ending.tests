@@ -50,6 +50,69 @@ test "the page shows the mistakes that were caught, and who is owed to the moss"
   expect tab.texts(css(".closing .memoir p"))[0].starts_with("I knew 6 people. Wren I knew")
 }
 
+// The line about who would never have been born, and whatever follows it.
+fn legacy_shown(tab: BrowserTab) -> List<Text> { tab.texts(css(".closing .chronicle p"))[1..] }
+
+test "a child who would never have been born is told apart from a namesake who would" {
+  expect legacy_shown(memoir_of(9821, [1997])) == [
+    "If the moss had never woken, Rowan, Freya and Zara would never have been born.",
+    "Another Rowan would have been born in 2009, to Claire and Simon.",
+    "Another Zara would have been born in 2007, to Claire and Simon.",
+  ]
+}
+
+test "a namesake's father may be a namesake too" {
+  expect legacy_shown(memoir_of(2527, [2010])) == [
+    "If the moss had never woken, Finn, Ada and Zara would never have been born.",
+    "Another Zara would have been born in 2021, to Nina and another Neil.",
+  ]
+}
+
+test "a namesake's mother may be a namesake too" {
+  expect legacy_shown(memoir_of(3028, [1970])) == [
+    "If the moss had never woken, Jamie, Joanna, Eli, Imogen and Esme would never have been born.",
+    "Another Joanna would have been born in 1976, to Maggie and Alan.",
+    "Another Eli would have been born in 2007, to another Joanna and Daniel.",
+    "Another Imogen would have been born in 2009, to another Joanna and Daniel.",
+    "Another Esme would have been born in 2011, to another Joanna and Daniel.",
+  ]
+}
+
+test "a namesake who would only have married in has no sentence" {
+  expect legacy_shown(memoir_of(9641, [1970])) == [
+    "If the moss had never woken, Becky, Ravi, Joanna, Theo, Ivy and Esme would never have been born.",
+    "Another Theo would have been born in 2005, to Naomi and another Ravi.",
+  ]
+}
+
+test "there's no sentence without a namesake, and no line if everyone would have been born" {
+  expect legacy_shown(memoir_of(42, [1997]))
+    == ["If the moss had never woken, Sam and Maya would never have been born."]
+  expect legacy_shown(memoir_of(42, [1946])) == []
+}
+
+test "six namesakes fit on a phone" {
+  tab = memoir_of(4761, [1973])
+  tab.resize(390, 800)
+  sentences = legacy_shown(tab)[1..]
+  expect sentences.size == 6
+  expect sentences[0] == "Another Nina would have been born in 1979, to Susan and Desmond."
+  expect sentences[5] == "Another Isaac would have been born in 2014, to another Nina and Ravi."
+
+  // The book hides whatever spills out of it, so the page alone wouldn't show that.
+  test_tabs.wait(2s)
+  expect not tab.overflows_horizontally(css("html"))
+  expect not tab.overflows_horizontally(css(".closing .chronicle"))
+  book = tab.bounding_box(css(".book"))
+  var bottom = book.y
+  for box in tab.bounding_boxes(css(".closing .chronicle p")) {
+    expect book.x <= box.x and box.x + box.width <= book.x + book.width and box.y >= bottom
+    bottom = box.y + box.height
+  }
+
+  expect bottom <= book.y + book.height
+}
+
 test "a tab that finds another house's ending in the save shows that family in its pictures" {
   tab = memoir_after([0])
   keepsake = css(".memoir canvas")
