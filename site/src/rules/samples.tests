@@ -1,6 +1,7 @@
-// These are the faces, the house and the answers that several files' tests share.
+// These are the faces, the house, the answers and the lineages that several files' tests share.
 import random
 import ./face { Age, Features, Look }
+import ./family { Family }
 import ./life { Life }
 
 pub const mother = Look {
@@ -47,4 +48,25 @@ pub fn drawn_answers(seed: Int) -> List<Bool> {
   var dice = random.new(seed)
   eagerness = 0.1 + 0.5 * dice.float()
   List.filled_by(80, _ => dice.chance(eagerness))
+}
+
+// Each person's birth, face and parents, with the parents read from the scene of the birth.
+pub fn lineages(family: Family) -> List<Text> {
+  var all = List<Text>()
+  for entry in family.chronicle {
+    for person in entry.newcomers {
+      it = person.features
+      face =
+        "{it.skin} {it.hair.name} {it.curl.name} {it.eyes.name} {it.nose.name} {it.has_freckles}"
+      parents = if entry.event == :birth {
+        "{all[entry.cast[0]]}, {all[entry.cast[2]]}"
+      } else {
+        ""
+      }
+
+      all.push("{person.born} {person.sex.name} {face} ({parents})")
+    }
+  }
+
+  all
 }

@@ -1,30 +1,8 @@
 // Checks the verdict against the truth, which is worked out here by another route: from the faces,
 // and by playing the same house again with other answers.
-import ./family { Family }
 import ./life { replay }
 import ./progress { House }
-import ./samples { drawn_answers, played_in }
-
-// Each person's birth, face and parents, with the parents read from the scene of the birth.
-fn lineages(family: Family) -> List<Text> {
-  var all = List<Text>()
-  for entry in family.chronicle {
-    for person in entry.newcomers {
-      it = person.features
-      face =
-        "{it.skin} {it.hair.name} {it.curl.name} {it.eyes.name} {it.nose.name} {it.has_freckles}"
-      parents = if entry.event == :birth {
-        "{all[entry.cast[0]]}, {all[entry.cast[2]]}"
-      } else {
-        ""
-      }
-
-      all.push("{person.born} {person.sex.name} {face} ({parents})")
-    }
-  }
-
-  all
-}
+import ./samples { drawn_answers, lineages, played_in }
 
 fn audit_births(life: Life) {
   family = life.family

@@ -186,3 +186,6 @@ pub fn legacy(life: Life) -> Text? {
   if names.is_empty() { return none }
   "If the moss had never woken, {listed(names)} would never have been born."
 }
+
+// A sentence for each of those whose name another child would have had.
+pub fn namesake_sentences(life: Life) -> List<Text> { [] }
