@@ -47,15 +47,60 @@ pub fn minds_changed(life: Life) -> Int { life.family.chronicle.count(e => e.min
 
 // The people who were born in this life, but not in the one where the moss never woke.
 pub fn owed_to_the_moss(life: Life) -> List<Person> {
-  var unwatched = Life(life.house)
-  while unwatched.approaching() is not none { unwatched.sleep() }
-  born_anyway = unwatched.family.everyone().map(id => pedigree(unwatched.family, id))
+  unwatched = slept_through(life.house).family
+  born_anyway = unwatched.everyone().map(id => pedigree(unwatched, id))
   family = life.family
   family.everyone()
     .filter(
       id => family.people[id].mother is not none and not born_anyway.has(pedigree(family, id))
     )
     .map(id => family.people[id])
+}
+
+// A child of the house slept through, with the name of one who would never have been born there.
+pub data Namesake { child: Person, mother: Parent, father: Parent }
+
+// A parent is another if someone else has their name in the player's family.
+pub data Parent { name: Text, is_another: Bool }
+
+// These are in the order of `owed_to_the_moss`.
+pub fn namesakes(life: Life) -> List<Namesake> {
+  unwatched = slept_through(life.house).family
+  owed_to_the_moss(life).filter_map(owed => {
+    child = try unwatched.people.first_where(person => person.name == owed.name)
+
+    // No name comes twice in a family, so if this one married in, there's no such child.
+    mother = try child.mother
+    father = unwatched.spouse_of(mother) else panic("every mother is married")
+    Namesake {
+      child,
+      mother: parent(unwatched, mother, life.family),
+      father: parent(unwatched, father, life.family),
+    }
+  })
+}
+
+fn parent(unwatched: Family, id: Id, watched: Family) -> Parent {
+  name = unwatched.people[id].name
+  is_another = watched.everyone().any(
+    other => watched.people[other].name == name
+      and pedigree(watched, other) != pedigree(unwatched, id)
+  )
+  Parent { name, is_another }
+}
+
+fn slept_through(house: Int) -> Life {
+  claim result.house == house and result.wakings.is_empty() and result.family.is_finished()
+
+  var life = Life(house)
+  while life.approaching() is not none { life.sleep() }
+  life
+}
+
+// Any player who reaches the end without waking finds the very family that the ending speaks of.
+pub proof fn every_sleeper_finds_it(played: Life) {
+  require played.wakings.is_empty() and played.family.is_finished()
+  claim if slept_through(played.house) returns told { identical(told.family, played.family) }
 }
 
 // What makes someone the same person in two tellings of a house: their year of birth and their

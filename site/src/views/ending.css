@@ -24,9 +24,9 @@
 
 .record { display: flex; align-items: baseline; gap: 1rem }
 .record b { flex: 0 0 2.4rem; color: #735d30; font-size: 0.9rem }
-.influence, .mistake { font-size: 0.9rem; font-style: italic }
+.influence, .mistake, .namesake { font-size: 0.9rem; font-style: italic }
 .waking :is(.influence, .mistake) { margin-top: 0.3rem }
-.influence { color: #65593b }
+.influence, .namesake { color: #65593b }
 .swayed { color: #35670f }
 .mistake { color: #a2331f }
 

@@ -6,7 +6,7 @@ import ../rules/life { Life }
 import ../rules/newcomers { surname }
 import ../rules/verdict
 import ../words/household { generations }
-import ../words/memoir { Passage, last_words, legacy, passages }
+import ../words/memoir { Passage, last_words, legacy, namesake_sentences, passages }
 import ./portrait { Portrait }
 
 pub view Ending(life: Life, on.leave) {
@@ -28,6 +28,7 @@ pub view Ending(life: Life, on.leave) {
         <div class="chronicle">
           <p>{@closing.1}</p>
           if legacy(life) is some(text) { <p class="swayed">{text}</p> }
+          for i, sentence in namesake_sentences(life) key i { <p class="namesake">{sentence}</p> }
         </div>
       </div>
     </div>

@@ -4,7 +4,7 @@ import ../rules/family { Family, first_year, last_year }
 import ../rules/life { Life }
 import ../rules/memory { Figure }
 import ../rules/person { Id }
-import ../rules/verdict { Guess }
+import ../rules/verdict { Guess, Parent }
 import ./nicknames { nickname }
 import ./prose { listed }
 import ./telling { had_the_moss_slept, script_naming, true_script }
@@ -188,4 +188,13 @@ pub fn legacy(life: Life) -> Text? {
 }
 
 // A sentence for each of those whose name another child would have had.
-pub fn namesake_sentences(life: Life) -> List<Text> { [] }
+pub fn namesake_sentences(life: Life) -> List<Text> {
+  verdict.namesakes(life).map(it => {
+    parents = "{parent_name(it.mother)} and {parent_name(it.father)}"
+    "Another {it.child.name} would have been born in {it.child.born}, to {parents}."
+  })
+}
+
+fn parent_name(parent: Parent) -> Text {
+  if parent.is_another { "another {parent.name}" } else { parent.name }
+}
