@@ -25,7 +25,8 @@ commands need Node 22.15 or later, and the tests need Chromium.
 "Proved" means for every house and every run of answers, for calls that return. The proofs cover
 site/src/rules, from a house number and its answers to the screen that's due. That the page saves those
 answers and draws that screen is only tested. So is that the family's generator always finishes, without
-a panic. The indexes and sums that aren't proved safe are checked at run time.
+a panic. The indexes and sums that aren't proved safe are checked at run time. The one proof about the page
+itself, that it asks before leaving, relies on Stet's experimental model of a page.
 
 **You wake at most twelve times.** That's proved, and so is that you can go on waking until the
 twelve or the years are used up. It's also proved that until the twelfth waking, every splash is offered
@@ -35,9 +36,15 @@ and takes exactly one answer, and that nothing else is offered. Which years have
 lived, that each waking is later than the last, and that no move takes back an answer. The page replays
 the life after each answer, and it's proved that this gives the life that it had, carried on by that one
 waking or sleep. That a reload or a second tab can't take an answer back is only tested, and needs the
-answer to have been saved. Starting over abandons the life for a new one. It's proved that beginning
-never replaces a saved life, and that leaving erases only the one that it's given. That the page gives it
-the one that the player was asked about is only tested.
+answer to have been saved.
+
+**A saved life, finished or not, is erased only after you've agreed to leave that life.** "Start over" and
+"Find another sill" both ask "Leave this sill?", and it's proved that no part of the page leaves without a
+yes to that question. The compiler checks that only beginning, making a move, leaving and the sound button
+write to storage. It's proved that beginning never replaces a saved life, and that leaving erases only the
+one that it's given, and not one that was begun since, even in the same house. That the page saves just
+what those rules say, and gives leaving the life that you were asked about, is only tested. A life that
+another tab has only played further is still that life.
 
 **The moss identifies people solely by resemblance.** Its memory is given looks, and never a name or an
 id. These are proved:
@@ -84,7 +91,13 @@ the chronicle, for a list of phrases that speak of the past or of someone's age.
 **The ending tells the truth.** That's only tested, in several hundred houses with drawn answers. Who was
 mistaken for whom is checked against a witness who takes notes through the game and knows people by their
 faces. What the moss changed is checked by playing each answer the other way, and who would never have
-been born by playing the house again asleep. The page's own ending is read back only in house 7.
+been born by playing the house again asleep. The page's own ending is read back in house 7, and its
+namesakes in six more.
+
+**All that the ending says of the house slept through is what you find when you sleep through it.** It's
+proved that the family that yours is compared with is exactly that of any player who never wakes. Finding the
+namesakes in that family, and their years and parents, is only tested, in several hundred houses. "Had it
+slept", beside a decision, speaks of sleeping through that one splash, after the same earlier answers.
 
 The other words, the pictures and the controls are only tested. The tests check just a few points of the
 pictures, and nothing checks what the sound is like.
@@ -101,6 +114,10 @@ pictures, and nothing checks what the sound is like.
 - A child "would never have been born" unless the unwatched house has one with the same year of birth,
   face and forebears. So another father makes another child, even with the same name, and another name
   doesn't.
+- If a child born in the house slept through has such a child's name, a quieter sentence follows the line,
+  in the line's order: "Another Zara would have been born in 2007, to Claire and Simon." It has that house's
+  year and parents, mother first, and is given even if only the face differs. Someone who only married in
+  gets none. A parent is "another Neil" if anyone else has that name in the player's family.
 
 ## Limits
 
