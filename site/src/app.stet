@@ -50,7 +50,11 @@ task return_to_top {
 view Page() {
   <div id="top" class="page dark" on.keydown={hear_key(event)}>
     <Header/>
-    if session.screen == :memoir { <Ending life={session.life} on.leave={ask_to_leave("This memoir will be lost.")}/> } else { <Game/> }
+    if session.screen == :memoir {
+      <Ending life={session.life} on.leave={ask_to_leave("This memoir will be lost.")}/>
+    } else {
+      <Game/>
+    }
     <dialog.ConfirmDialog/>
     <tooltips.Tooltips/>
   </div>
