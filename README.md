@@ -6,7 +6,8 @@ Choose a house number, and its family moves in, in 1946. About thirty-five splas
 sill before 2025. You feel each one coming, and choose to **wake** (W) or **sleep on** (S). A waking
 shows one scene, and someone who's torn over a decision may see you turn green and think again.
 Afterward (N) the moss guesses who they all were. It goes only by faces, so it often takes a daughter
-for her mother. At the end, its memoir is set beside the true chronicle.
+for her mother. If you know better, you can have a hunch of your own. At the end, its memoir is set beside
+the true chronicle, and your hunches are scored against its guesses.
 
 The game is saved in the browser as you go. The same number and the same answers always give the same
 family, so you can hand a house to a friend.
@@ -102,6 +103,26 @@ slept", beside a decision, speaks of sleeping through that one splash, after the
 The other words, the pictures and the controls are only tested. The tests check just a few points of the
 pictures, and nothing checks what the sound is like.
 
+## Hunches and the score
+
+From the second waking on, each face in "Who were they?" has a button, "I know better". A funeral's
+photograph has one, and the moss's second thoughts don't. You can say that the face is someone new, or the
+same person as any face from an earlier waking, or go along with the moss again.
+
+- A face has one hunch at most, and an old face can be chosen for only one face of a scene.
+- Hunches are saved as they're made, and erased with their life. Old saves open with none.
+- A face is *met twice* if its name was first given to it, and an earlier face of that person ends up under
+  another name. The moss has placed every face that's neither met twice nor mistaken.
+- You've placed a face if your hunch is right, or if you have none and the moss placed it.
+- The ending of a life with a hunch gives the score, and a line for each face met twice and each hunch. The
+  ending of any other life has none of these.
+
+These must always hold:
+
+- A hunch changes nothing of the family, or of the moss's guesses and memoir.
+- Once you've gone on from a waking, its hunches are fixed for the rest of that life.
+- Until the memoir is open, the page treats a right hunch and a wrong one alike.
+
 ## What the brief left open
 
 - The house passes from mother to eldest daughter, so there's always a daughter to mistake.
@@ -134,6 +155,8 @@ The owner has settled these. The figures are from games with drawn answers.
   waiting for one another.
 - **A right guess is never given up,** even against evidence. So a face that differs from its name's first
   face only in age is never corrected.
+- **"Had it slept" speaks of one splash,** and **a life that another tab has played further is the same
+  life.**
 
 ## The code
 
