@@ -1,13 +1,19 @@
 // Where the player has got to. The whole life can be worked out again from this.
 import json { Json }
 import ./event { Entry }
-import ./life { Life }
+import ./hunches { Face, Hunch, Hunches, is_offered, is_seen_in, is_taken }
+import ./life { Life, replay }
 
 pub type House = Int where 1 <= it <= 9999, "Choose a number from 1 to 9999."
 
 pub type Step = feeling | watching | musing | reading
 
-pub data Progress { house: House, answers: List<Bool> = [], step: Step = :feeling }
+pub data Progress {
+  house: House,
+  answers: List<Bool> = [],
+  step: Step = :feeling,
+  hunches: Hunches = Map(),
+}
 
 // The count tells a life from an earlier one in the same house, with the same answers.
 pub data Saved { progress: Progress? = none, lives_begun: Int = 0 }
@@ -51,6 +57,8 @@ pub fn screen_for(step: Step, life: Life) -> Screen {
 
 // A move that doesn't belong on this screen does nothing.
 pub fn Progress.make(edit self, move: Move, screen: Screen) {
+  claim identical(@hunches, old @hunches)
+
   // No move takes back an answer.
   claim @house == old @house
   claim if screen is :omen(_) and move != :go_on {
@@ -91,6 +99,50 @@ pub fn Progress.make(edit self, move: Move, screen: Screen) {
     (:last_sleep, :go_on) => @step = :reading
     else => {}
   }
+}
+
+// None withdraws the hunch. One that can't be made on this screen does nothing.
+pub fn Progress.set_hunch(edit self, face: Face, hunch: Hunch?) {
+  // The family and the moss are replayed from the house and the answers, so neither can change.
+  claim @house == old @house and @answers == old @answers and @step == old @step
+  claim every other: Face {
+    other == face or @hunches.get(other) == (old @hunches).get(other)
+  }
+
+  if @step != :musing { return }
+  life = replay(@house, @answers)
+  year = life.wakings.last() else return
+  if not is_seen_in(life.memory, face, year) { return }
+  match hunch {
+    none => _ = @hunches.swap_remove(face)
+    some(chosen) => if is_offered(life.memory, face, chosen)
+        and not is_taken(life.memory, @hunches, face, chosen) {
+      @hunches[face] = chosen
+    }
+  }
+}
+
+// Whether this is the same screen of the same life, whatever hunches have been made on it since.
+pub fn Saved.is_still_at(self, seen: Saved) -> Bool {
+  (some(now), some(then)) = (@progress, seen.progress) else return false
+  @lives_begun == seen.lives_begun
+    and now.house == then.house
+    and now.answers == then.answers
+    and now.step == then.step
+}
+
+// If another tab has moved on, or begun another life, the hunch was meant for a scene that has
+// gone.
+pub fn Saved.set_hunch(edit self, seen: Saved, face: Face, hunch: Hunch?) {
+  claim @lives_begun == old @lives_begun
+  claim match (old @progress, @progress) {
+    (some(before), some(after)) =>
+      after.house == before.house and after.answers == before.answers and after.step == before.step
+    (none, none) => true
+    else => false
+  }
+
+  if @is_still_at(seen) and edit @progress is some(progress) { progress.set_hunch(face, hunch) }
 }
 
 // Another tab may have changed the save since the player last saw it. So beginning and leaving

@@ -42,6 +42,13 @@ pub fn played_in(house: Int, wakings: [Int], until: Int = 2025) -> Life {
   life
 }
 
+// The answers that a player gives to live that life.
+pub fn answers_in(house: Int, wakings: [Int], until: Int = 2025) -> List<Bool> {
+  played_in(house, wakings, until: until).family.chronicle
+    .filter(entry => entry.has_splash and entry.year <= until)
+    .map(entry => wakings.has(entry.year))
+}
+
 // An answer for every splash that a house could have. Generated Bools would nearly always spend the
 // twelve wakings early, so some of these players are sparing, and still awake in 2025.
 pub fn drawn_answers(seed: Int) -> List<Bool> {
