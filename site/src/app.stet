@@ -12,12 +12,13 @@ import ./views/musings { Acquaintances, Foretaste, Musings }
 import ./views/window { Picture }
 
 // On every screen, a saved life is erased only once the player has agreed to leave. The only other
-// ways to its save are beginning and making a move, and neither of those loses a life.
+// ways to its save are beginning, making a move and having a hunch, and none of those loses a life.
 claim before session.leave_the_house(_) { dialog.confirm("Leave this sill?") returned true }
 
 claim never uses Storage.set except [
   session.begin,
   session.make,
+  session.set_hunch,
   session.leave_the_house,
   sound.toggle,
 ]

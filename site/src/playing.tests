@@ -1,7 +1,8 @@
-// These are the steps that the page's tests share. They play in house 7.
+// These are the steps that the page's tests share. Most of them play in house 7.
 import json
 import test_tabs { BrowserTab, css, open_tab, wait }
 import ./rules/progress { House, Progress, Saved, Step }
+import ./rules/samples { answers_in }
 
 pub fn settle_in() -> BrowserTab {
   tab = open_tab("/")
@@ -64,4 +65,28 @@ pub fn restore(tab: BrowserTab, answers: [Bool], step: Step) {
   )
   tab.reload()
   tab.set_frame_rate(1)
+}
+
+// Opens "Who were they?" at the last of these wakings.
+pub fn musing_after(house: Int, wakings: [Int]) -> BrowserTab {
+  tab = open_tab("/")
+  tab.set_frame_rate(1)
+  save_elsewhere(tab, house, answers_in(house, wakings, until: wakings[wakings.size - 1]), :musing)
+  tab
+}
+
+// The button of the face in the room that the moss calls this.
+pub fn know_better(tab: BrowserTab, name: Str) -> Text {
+  row = tab.texts(css(".musings h3")).find_where(heading => heading.starts_with("{name} "))
+    else panic("nobody is called {name}")
+  css(".musings li:nth-child({row + 1}) .ask")
+}
+
+// An answer to "Who was this?", such as "Someone new" or "Wren 1962".
+pub fn answer(text: Str) -> Text { css(".answers button", text: text) }
+
+pub fn choose(tab: BrowserTab, name: Str, text: Str) {
+  tab.click(know_better(tab, name))
+  tab.click(answer(text))
+  wait(1s)
 }

@@ -1,6 +1,7 @@
 // The page's state: the game in hand, and the short pauses in which time is seen to pass.
 import storage
 import ./rules/family { first_year, last_year }
+import ./rules/hunches { Face, Hunch, Hunches, possible }
 import ./rules/life { Life, replay }
 import ./rules/memory { Memory }
 import ./rules/progress { House, Move, Progress, Saved, Screen, screen_for }
@@ -16,6 +17,8 @@ pub live save: Saved = @saved.value
 live progress: Progress? = @save.progress
 
 pub live life: Life = replay(@progress?.house else 1, @progress?.answers else [])
+
+pub live hunches: Hunches = possible(@life.memory, @progress?.hunches else Map())
 
 pub live screen: Screen = if @progress is some(progress) {
   screen_for(progress.step, @life)
@@ -65,6 +68,10 @@ pub fn make(move: Move) -> Bool {
   if @screen == before { return false }
   pause(from)
   true
+}
+
+pub fn set_hunch(seen: Saved, face: Face, hunch: Hunch?) {
+  @saved.change(it => it.set_hunch(seen, face, hunch))
 }
 
 action pause(from: Int) {

@@ -1,7 +1,7 @@
 // The player's own guesses at who is who. Like the moss's memory, this file knows nothing of the
 // family, so it can't tell a right hunch from a wrong one.
 import json { Json }
-import ./memory { Memory }
+import ./memory { Memory, Sighting }
 
 // Faces are numbered in the order that the moss saw them, so one keeps its number if it's renamed.
 pub type Face = Int
@@ -10,6 +10,10 @@ pub type Hunch = someone_new | same_as(Face)
 pub type Hunches = Map<Face, Hunch>
 
 Hunch is Json
+
+pub fn face_of(memory: Memory, sighting: Sighting) -> Face {
+  memory.sightings.find(sighting) else panic("no such sighting")
+}
 
 pub fn is_seen_in(memory: Memory, face: Face, year: Int) -> Bool {
   claim result == (memory.sightings.get(face)?.year == year)

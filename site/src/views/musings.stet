@@ -1,9 +1,11 @@
 // The moss's guesses, and everyone whom it believes that it knows.
 import ../rules/face { Features, Look }
+import ../rules/hunches { face_of }
 import ../session
 import ../words/musings { Conclusion, Musing, musings }
 import ../words/nicknames { nickname }
 import ./controls { MoveButton }
+import ./second_opinion { SecondOpinion }
 import ./portrait { Portrait }
 
 pub view Musings() {
@@ -22,6 +24,8 @@ table verdict(conclusion: Conclusion) -> Str {
 }
 
 view Thought(musing: Musing) {
+  face = face_of(session.life.memory, musing.face)
+
   <li class={musing.conclusion.name}>
     <div class="pair">
       <Dated year={musing.face.year} look={musing.face.look}/>
@@ -33,8 +37,9 @@ view Thought(musing: Musing) {
       }
     </div>
     <div>
-      <h3>{musing.name} " " <small>{verdict(musing.conclusion)}</small></h3>
+      <h3 id="face-{face}">{musing.name} " " <small>{verdict(musing.conclusion)}</small></h3>
       <p>{musing.thought}</p>
+      if musing.conclusion != :corrected { <SecondOpinion face={face}/> }
     </div>
   </li>
 }

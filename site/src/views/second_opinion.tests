@@ -1,0 +1,138 @@
+import test_tabs { BoundingBox, BrowserTab, css, open_tab, role, wait }
+import ../playing { answer, choose, know_better, muse_in, musing_after, press, settle_in, when }
+
+with test_tabs
+
+fn hunches_shown(tab: BrowserTab) -> List<Text> { tab.texts(css(".hunch")) }
+
+fn is_asking(tab: BrowserTab) -> Bool { tab.is_visible(role(:dialog, "Who was this?")) }
+
+test "there's nothing to know better until the second waking" {
+  tab = settle_in()
+  muse_in(tab, 1946)
+  expect tab.count(role(:button, "I know better")) == 0
+  press(tab, "Curl up and sleep")
+  muse_in(tab, 1949)
+  expect tab.count(role(:button, "I know better")) == 1
+}
+
+test "a hunch can be changed, and is still there after a reload" {
+  tab = musing_after(7, [1946, 1962, 1969])
+  tab.click("I know better")
+  expect tab.texts(css(".answers button"))
+    == ["Someone new", "Wren 1946", "Conker 1946", "Wren 1962", "Go along with the moss"]
+  tab.click(answer("Wren 1962"))
+  expect not is_asking(tab) and hunches_shown(tab) == ["Your hunch: seen in 1962."]
+
+  // This is Edith. Frances, who's in the room, has straight hair.
+  expect tab.attribute(css(".hunch canvas"), "aria-label")
+    == "A woman with curly chestnut hair, blue eyes and a broad nose"
+  choose(tab, "Wren", "Someone new")
+  expect hunches_shown(tab) == ["Your hunch: someone new."] and tab.count(css(".hunch canvas")) == 0
+  tab.reload()
+  expect hunches_shown(tab) == ["Your hunch: someone new."]
+}
+
+// The answers that can't be chosen for this face.
+fn disabled_for(tab: BrowserTab, name: Str) -> List<Text> {
+  tab.click(know_better(tab, name))
+  disabled = tab.texts(css(".answers button:disabled"))
+  tab.click("Close")
+  disabled
+}
+
+test "an old face that's chosen is disabled for the rest of the room, until it's withdrawn" {
+  tab = musing_after(7, [1946, 1962, 1969, 2004])
+
+  // Conker is the photograph.
+  choose(tab, "Conker", "Someone new")
+  choose(tab, "Wren", "Wren 1969")
+  expect hunches_shown(tab) == ["Your hunch: seen in 1969.", "Your hunch: someone new."]
+  for name in ["Barley", "Conker"] { expect disabled_for(tab, name) == ["Wren 1969"] }
+  expect disabled_for(tab, "Wren") == []
+  choose(tab, "Wren", "Go along with the moss")
+  expect disabled_for(tab, "Barley") == [] and hunches_shown(tab) == ["Your hunch: someone new."]
+}
+
+test "Escape and the close button change nothing" {
+  tab = musing_after(7, [1946, 1962, 1969])
+  choose(tab, "Wren", "Wren 1946")
+  saved = tab.stored(:local, "moss")
+  for is_by_key in [false, true] {
+    tab.click("I know better")
+    expect is_asking(tab) and tab.texts(css(".answers [aria-current=true]")) == ["Wren 1946"]
+    if is_by_key { tab.press("escape") } else { tab.click("Close") }
+    expect not is_asking(tab) and tab.stored(:local, "moss") == saved
+  }
+}
+
+test "a hunch can be made by keyboard alone" {
+  tab = musing_after(7, [1946, 1962, 1969])
+  wait(2s)
+  expect tab.is_focused(css("#panel"))
+  for key in ["tab", "enter", "tab", "tab", "tab", "enter"] { tab.press(key) }
+  wait(2s)
+  expect hunches_shown(tab) == ["Your hunch: seen in 1946."] and tab.is_focused("I know better")
+  expect tab.attribute(css(".hunch canvas"), "aria-label")
+    == "A man with curly chestnut hair, brown eyes and a broad nose"
+}
+
+fn is_in_view(tab: BrowserTab, target: Str) -> Bool {
+  box = tab.bounding_box(target)
+  box.x >= 0.0 and box.x + box.width <= 390.0 and box.y >= 0.0 and box.y + box.height <= 800.0
+}
+
+test "on a phone the face in question stays in view, and N waits until the question is closed" {
+  set_time_limit(120s)
+  tab = musing_after(8995, [1948, 1950, 1953, 1958, 1976, 1977, 1978, 1979, 1987, 1996, 1998, 2005])
+  tab.resize(390, 800)
+  tab.click(know_better(tab, "Sloe"))
+  wait(2s)
+  (last, face) = (css(".old-faces button:last-child"), css(".question canvas"))
+  expect tab.count(css(".old-faces button")) == 36 and not is_in_view(tab, last)
+  tab.scroll_by(css(".answers"), 0.0, 5000.0)
+  wait(2s)
+  expect is_in_view(tab, last) and is_in_view(tab, face) and is_in_view(tab, css(".who"))
+  expect not tab.bounding_box(face).overlaps(tab.bounding_box(css(".answers")))
+  expect tab.texts(css(".question p")) == ["Sloe 2005"]
+  expect tab.bounding_boxes(css(".who canvas")).all(box => box.width >= 72.0)
+  expect not tab.overflows_horizontally(css("html, .who, .answers, .answers button"))
+
+  // A click on the heading takes the focus off the buttons.
+  tab.press("n")
+  tab.click(css(".question h2"))
+  tab.press("n")
+  expect is_asking(tab) and when(tab) == "Drying out"
+  tab.press("escape")
+  tab.press("n")
+  wait(5s)
+  expect tab.is_visible("Eighty years have passed")
+}
+
+// Double clicks in the middle of the part of the target that overlaps another box.
+fn double_click_over(tab: BrowserTab, target: Str, other: BoundingBox) {
+  box = tab.bounding_box(target)
+  expect box.overlaps(other)
+  x = (max(box.x, other.x) + min(box.x + box.width, other.x + other.width)) / 2.0
+  y = (max(box.y, other.y) + min(box.y + box.height, other.y + other.height)) / 2.0
+  tab.point_at(target, x - box.x, y - box.y)
+  tab.double_click(target)
+  wait(5s)
+}
+
+test "a double click neither answers the question as it opens, nor goes on as it closes" {
+  tab = musing_after(7, [1946, 1962, 1969])
+  tab.resize(390, 800)
+  tab.click("I know better")
+  wait(2s)
+  old_face = tab.bounding_box(answer("Conker 1946"))
+  tab.press("escape")
+  double_click_over(tab, "I know better", old_face)
+  expect is_asking(tab) and hunches_shown(tab) == []
+  double_click_over(
+    tab,
+    answer("Go along with the moss"),
+    tab.bounding_box(css("#panel footer button")),
+  )
+  expect not is_asking(tab) and when(tab) == "Drying out"
+}
