@@ -12,6 +12,10 @@ test "a house number has to be from 1 to 9999" {
   }
 }
 
+test "the title screen tells of hunches" {
+  expect open_tab("/").has_text(css("#panel"), "say so with a hunch")
+}
+
 test "an omen tells the splash, who is near, and whether there's a decision" {
   tab = settle_in()
   expect when(tab) == "Spring 1946" and tab.is_visible("Rain is coming")

@@ -1,6 +1,6 @@
 ul { margin: 0; padding: 0; list-style: none }
 li, figure { margin: 0 }
-figure { width: var(--face); flex: none; text-align: center }
+figure { position: relative; width: var(--face); flex: none; text-align: center }
 figcaption { color: var(--faded); font-size: 0.72rem; line-height: 1.5 }
 
 .musings { --face: 3.5rem; display: grid; gap: 0.5rem }
@@ -20,6 +20,7 @@ figcaption { color: var(--faded); font-size: 0.72rem; line-height: 1.5 }
 .acquaintances li { display: flex; flex-direction: column-reverse; justify-content: end; gap: 0.2rem; padding: 0.3rem 0.5rem 0.15rem; border-radius: var(--radius); background: var(--bark) }
 .acquaintances h3 { color: var(--green); font-size: 0.95rem }
 .faces { display: flex; flex-wrap: wrap; gap: 0.25rem }
+.mark { position: absolute; top: -0.2rem; right: -0.2rem; width: 0.9rem; height: 0.9rem; border: 2px solid var(--bark); border-radius: 50%; background: var(--water) }
 
 .foretaste { --face: 5rem; display: flex; flex-wrap: wrap; align-items: center; align-self: start; justify-content: center; gap: 0.5rem 1.5rem; padding-top: 0.75rem }
 .foretaste .faces { gap: 0.6rem }

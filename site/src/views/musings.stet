@@ -44,8 +44,14 @@ view Thought(musing: Musing) {
   </li>
 }
 
-view Dated(year: Int, look: Look) {
-  <figure><Portrait look={look}/><figcaption>"{year}"</figcaption></figure>
+view Dated(year: Int, look: Look, has_hunch: Bool = false) {
+  <figure>
+    <Portrait look={look}/>
+    if has_hunch {
+      <i class="mark" role="img" aria-label="You had a hunch" data-tip="You had a hunch"></i>
+    }
+    <figcaption>"{year}"</figcaption>
+  </figure>
 }
 
 pub view Acquaintances() {
@@ -61,7 +67,11 @@ pub view Acquaintances() {
         <li>
           <div class="faces">
             for sighting in @memory.seen_as(figure) key sighting.year {
-              <Dated year={sighting.year} look={sighting.look}/>
+              <Dated
+                year={sighting.year}
+                look={sighting.look}
+                has_hunch={session.hunches.has(face_of(@memory, sighting))}
+              />
             }
           </div>
           <h3>{nickname(@memory, figure)}</h3>

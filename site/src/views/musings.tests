@@ -1,5 +1,5 @@
 import test_tabs { BrowserTab, css }
-import ../playing { muse_in, press, settle_in }
+import ../playing { choose, muse_in, musing_after, press, settle_in }
 
 with test_tabs
 
@@ -38,4 +38,42 @@ test "a daughter is filed under her mother until they're seen together" {
   expect tab.texts(css(".corrected h3")) == ["Sprout I was wrong"]
   expect tab.texts(css(".corrected figcaption")) == ["1969", "1975"]
   expect acquaintances(tab)[..3] == ["Wren 1946 1952 1975", "Conker 1946", "Sprout 1952 1969 1975"]
+}
+
+// The name and the year of each face that has a mark.
+fn marked(tab: BrowserTab) -> List<Text> {
+  var faces = List<Text>()
+  for i, name in tab.texts(css(".acquaintances h3")) {
+    for year in tab.texts(css(".acquaintances li:nth-child({i + 1}) .mark + figcaption")) {
+      faces.push("{name} {year}")
+    }
+  }
+
+  faces
+}
+
+test "a face has a mark for as long as it has a hunch" {
+  tab = musing_after(7, [1946, 1962, 1969, 2004])
+  choose(tab, "Wren", "Wren 1969")
+  expect marked(tab) == ["Wren 2004"]
+  choose(tab, "Wren", "Go along with the moss")
+  expect marked(tab) == []
+}
+
+test "a mark follows its face when the moss renames it, and a second thought has no button" {
+  set_time_limit(120s)
+  tab = musing_after(42, [1946, 1952, 1956, 1968, 1973, 1979, 1986, 1997])
+  choose(tab, "Teasel", "Someone new")
+  press(tab, "Curl up and sleep")
+  playing.sleep_until(tab, 2002)
+  press(tab, "Wake")
+  expect marked(tab) == ["Teasel 1997"]
+  press(tab, "Who were they?")
+  expect marked(tab) == ["Sorrel 1997"]
+  expect tab.count(css(".musings .ask")) == 4 and tab.count(css(".corrected")) == 1
+  expect tab.count(css(".corrected button, .hunch")) == 0
+
+  // An old face is offered under the name that it has now.
+  tab.click(playing.know_better(tab, "Sorrel"))
+  expect tab.texts(css(".old-faces button")).last() == "Sorrel 1997"
 }
