@@ -1,4 +1,6 @@
+import json
 import test_tabs { BoundingBox, BrowserTab, css, open_tab, role, wait }
+import ../rules/samples { answers_in }
 import ../playing { answer, choose, know_better, muse_in, musing_after, press, settle_in, when }
 
 with test_tabs
@@ -135,4 +137,126 @@ test "a double click neither answers the question as it opens, nor goes on as it
     tab.bounding_box(css("#panel footer button")),
   )
   expect not is_asking(tab) and when(tab) == "Drying out"
+}
+
+fn second_tab() -> BrowserTab {
+  tab = open_tab("/")
+  tab.set_frame_rate(1)
+  tab
+}
+
+test "a question that's open in one tab makes no hunch once another tab has gone on" {
+  set_time_limit(120s)
+  first = musing_after(7, [1946, 1962, 1969])
+  second = second_tab()
+  first.click("I know better")
+  first.focus(answer("Someone new"))
+  press(second, "Curl up and sleep")
+  expect not is_asking(first)
+  for key in ["enter", "space"] { first.press(key) }
+  muse_in(second, 2004)
+  expect when(first) == "Drying out" and not is_asking(first)
+  expect playing.saved_progress(first).map(it => it.hunches.size) == 0
+}
+
+test "a question closes if the save jumps to another waking, or another house" {
+  set_time_limit(120s)
+  tab = musing_after(7, [1946, 1962, 1969])
+  jumps: List<(Int, List<Int>)> = [(7, [1946, 1962, 1969, 2004]), (42, [1946, 1952]), (7, [1946])]
+  for (house, wakings) in jumps {
+    tab.click(css(".musings li:first-child .ask"))
+    expect is_asking(tab)
+    playing.save_elsewhere(
+      tab,
+      house,
+      answers_in(house, wakings, until: wakings[wakings.size - 1]),
+      :musing,
+    )
+    wait(1s)
+    expect when(tab) == "Drying out" and not is_asking(tab)
+  }
+}
+
+test "two tabs with a question open can't both choose one old face" {
+  set_time_limit(120s)
+  first = musing_after(7, [1946, 1962, 1969, 2004])
+  second = second_tab()
+  first.click(know_better(first, "Barley"))
+  first.focus(answer("Wren 1969"))
+  choose(second, "Wren", "Wren 1969")
+  expect first.is_disabled(answer("Wren 1969"))
+
+  // The answer that had the focus has just been disabled, and N still mustn't go on.
+  wait(2s)
+  first.press("n")
+  first.click(answer("Wren 1962"))
+  for tab in [first, second] {
+    expect hunches_shown(tab).sorted() == ["Your hunch: seen in 1962.", "Your hunch: seen in 1969."]
+  }
+}
+
+test "hunches are erased with their life" {
+  set_time_limit(180s)
+  tab = musing_after(7, [1946, 1962, 1969])
+  choose(tab, "Wren", "Someone new")
+  tab.click("Start over")
+  press(tab, "Leave")
+  playing.begin(tab)
+  for year in [1946, 1962] {
+    muse_in(tab, year)
+    press(tab, "Curl up and sleep")
+  }
+
+  muse_in(tab, 1969)
+  expect tab.is_visible("I know better") and tab.count(css(".hunch, .mark")) == 0
+}
+
+test "a hunch can be made when nothing can be saved" {
+  tab = musing_after(7, [1946, 1962, 1969])
+  tab.set_storage_full(true)
+  choose(tab, "Wren", "Wren 1946")
+  choose(tab, "Wren", "Someone new")
+  expect hunches_shown(tab) == ["Your hunch: someone new."]
+}
+
+test "a save's hunches about faces that never were are left out" {
+  tab = musing_after(7, [1946, 1962, 1969, 2004])
+  var progress = playing.saved_progress(tab) else panic("nothing is saved")
+  for (face, other) in [(-1, 0), (0, 1), (4, 99), (5, 4), (6, 1), (99, 0)] {
+    progress.hunches[face] = :same_as(other)
+  }
+
+  tab.store(:local, "moss", json.encode(Saved { progress }))
+  tab.reload()
+  expect hunches_shown(tab) == ["Your hunch: seen in 1946."] and tab.count(css(".mark")) == 1
+}
+
+// Every screen from a hunch about Wren in 2004 to the last one before the memoir.
+fn screens_after(text: Str) -> List<Text> {
+  tab = musing_after(7, [1946, 1962, 1969, 2004])
+  choose(tab, "Wren", text)
+
+  // The chosen portrait is all that may differ.
+  portrait = tab.attribute(css(".hunch canvas"), "aria-label") else panic("there's no portrait")
+  var screens: List<Text> = [tab.screen().replace("seen in 1946. ({portrait})", "seen in 1946.")]
+  for label in ["Curl up and sleep", "Wake", "Who were they?", "Curl up and sleep"] {
+    press(tab, label)
+    screens.push(tab.screen())
+  }
+
+  while tab.is_visible("Sleep on") {
+    press(tab, "Sleep on")
+    screens.push(tab.screen())
+  }
+
+  expect tab.is_visible("Read the memoir")
+  tab.close()
+  screens
+}
+
+test "until the memoir, a right hunch and a wrong one look alike" {
+  set_time_limit(180s)
+
+  // This Wren is Edith, as she was in 1946.
+  expect screens_after("Wren 1946") == screens_after("Conker 1946")
 }
