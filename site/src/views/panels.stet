@@ -18,7 +18,9 @@ pub view Title() {
   <p>
     "You'll feel about thirty-five splashes coming, and can wake for only twelve. Someone who notices you may think again. And you know people only by their faces, which run in families."
   </p>
-  <p>"If you think that the moss has the wrong person, say so with a hunch, and learn at the end who did better."</p>
+  <p>
+    "If you think that the moss has the wrong person, say so with a hunch, and learn at the end who did better."
+  </p>
   <form class="begin" on.submit={if @house is some(house) { session.begin(house) }}>
     <label>
       "House number"

@@ -1,8 +1,10 @@
 // Holds the ending to the truth, in many houses. The truth comes from a witness, who sits through
 // the game and takes notes, and never asks verdict.stet. It knows people by their faces, and
 // learns what the moss changed by playing again with one answer the other way.
+import random
 import ../rules/face { Look }
 import ../rules/family { Family }
+import ../rules/hunches { Hunch, Hunches }
 import ../rules/life { Life, replay }
 import ../rules/person { Id }
 import ../rules/progress { House }
@@ -12,13 +14,20 @@ import ./household { generations }
 import ./memoir { last_words, legacy, namesake_sentences, passages }
 import ./nicknames { nickname }
 import ./prose { listed }
+import ./scoring { Remark }
 import ./telling { script_naming, true_script }
 
 // One face: whose it was, what the moss calls it now, and what it has called it before.
 data Note { year: Int, who: Id, called: Text, changes: List<Text> = [] }
 
-// `owners` says whom each of the moss's names was first given to, in the order that they were.
-data Testimony { life: Life, notes: List<Note>, owners: Map<Text, Id> }
+// `owners` says whom each of the moss's names was first given to, in the order that they were, and
+// `christened_in` says when.
+data Testimony {
+  life: Life,
+  notes: List<Note>,
+  owners: Map<Text, Id>,
+  christened_in: Map<Text, Int>,
+}
 
 fn whose_face(family: Family, look: Look) -> Id {
   matches = family.everyone()
@@ -29,6 +38,7 @@ fn whose_face(family: Family, look: Look) -> Id {
 
 fn witnessed(house: Int, answers: [Bool]) -> Testimony {
   var life = Life(house), notes = List<Note>(), owners = Map<Text, Id>()
+  var christened_in = Map<Text, Int>()
   for is_waking in answers {
     year = life.approaching()?.year else break
     if is_waking { life.wake() } else { life.sleep() }
@@ -37,7 +47,10 @@ fn witnessed(house: Int, answers: [Bool]) -> Testimony {
       if i == notes.size {
         who = whose_face(life.family, sighting.look)
         notes.push(Note { year, who, called })
-        if not owners.has(called) { owners[called] = who }
+        if not owners.has(called) {
+          owners[called] = who
+          christened_in[called] = year
+        }
       } else if notes[i].called != called {
         // Only a mistake is ever corrected.
         expect owners[notes[i].called] != notes[i].who
@@ -47,7 +60,7 @@ fn witnessed(house: Int, answers: [Bool]) -> Testimony {
     }
   }
 
-  Testimony { life, notes, owners }
+  Testimony { life, notes, owners, christened_in }
 }
 
 // The mother and the father, from the scene of the birth.
@@ -350,4 +363,110 @@ test "it's right in 500 houses, which between them have every kind of namesake" 
     "no other parent", "another mother", "another father", "two other parents", "married in",
     "the same year and parents", "a parent who has another name here",
   ])
+}
+
+// A hunch for about half of the faces after the first waking, each as likely to be right as not.
+fn drawn_hunches(notes: [Note], seed: Int) -> Hunches {
+  var dice = random.new(seed), hunches = Hunches()
+  for face, note in notes {
+    earlier = List.filled_by(notes.size, i => i).filter(i => notes[i].year < note.year)
+    if earlier.is_empty() or dice.chance(0.5) { continue }
+    pick = match dice.below(4) {
+      0 => none
+      1 => dice.choice(earlier)
+      else => dice.choice(earlier.filter(i => notes[i].who == note.who))
+    }
+
+    hunches[face] = pick.map(other => Hunch.same_as(other)) else Hunch.someone_new
+  }
+
+  hunches
+}
+
+// The line for one hunch, given the faces that this person has had in earlier wakings.
+fn hunch_remark(it: Testimony, note: Note, past: [Note], hunch: Hunch) -> Remark {
+  people = it.life.family.people
+  name = people[note.who].name
+  if hunch is :same_as(other) {
+    chosen = it.notes[other]
+    if past.has(chosen) {
+      return Remark {
+        outcome: :right,
+        text: "You were right: you had seen {name} in {chosen.year}.",
+      }
+    }
+
+    return Remark {
+      outcome: :wrong,
+      text: "You took {name} for {people[chosen.who].name}, whom you saw in {chosen.year}.",
+    }
+  }
+
+  first = past.first()
+    else return Remark { outcome: :right, text: "You were right: {name} was someone new." }
+  whom = if people[note.who].sex == :male { "him" } else { "her" }
+  Remark {
+    outcome: :wrong,
+    text: "You took {name} for someone new, but first saw {whom} in {first.year}.",
+  }
+}
+
+// Returns each kind of case that came up.
+fn audit_score(it: Testimony, hunches: Hunches) -> List<Text> {
+  var player = 0, moss = 0, kinds = List<Text>()
+  for year in 1946..=2025 {
+    var twice = List<Remark>(), judged = List<Remark>()
+    for face, note in it.notes {
+      if note.year != year { continue }
+      past = it.notes.filter(other => other.year < year and other.who == note.who)
+
+      is_christening = it.christened_in[note.called] == year
+      is_twice = is_christening and past.any(other => other.called != note.called)
+      if is_twice {
+        name = it.life.family.people[note.who].name
+        twice.push(Remark {
+          outcome: :met_twice,
+          text: "This “{note.called}” was {name}, first seen in {past[0].year}.",
+        })
+      }
+
+      if is_christening and not past.is_empty() {
+        kinds.push(if is_twice { "met twice" } else { "put right" })
+      }
+
+      var is_placed = not is_twice and it.owners[note.called] == note.who
+      if is_placed { moss += 1 }
+      if hunches.get(face) is some(hunch) {
+        remark = hunch_remark(it, note, past, hunch)
+        is_placed = remark.outcome == :right
+        kinds.push("{remark.outcome.name} {if hunch == :someone_new { "new" } else { "old" }}")
+        judged.push(remark)
+      }
+
+      if is_placed { player += 1 }
+    }
+
+    expect scoring.remarks(it.life, hunches, year)
+      == if hunches.is_empty() { [] } else { twice + judged }
+  }
+
+  expect scoring.final_score(it.life, hunches).map(score => (score.faces, score.player, score.moss))
+    == if hunches.is_empty() { none } else { some((it.notes.size, player, moss)) }
+  kinds
+}
+
+test "the ending is right about the score, and has none without a hunch" (house: House, seed: u32) {
+  it = witnessed(house, drawn_answers(seed))
+  for hunches in [drawn_hunches(it.notes, seed), Hunches()] { _ = audit_score(it, hunches) }
+}
+
+test "it's right in 300 houses, which between them have every kind of hunch" {
+  var kinds = Set<Text>()
+  for house in 1..=300 {
+    it = witnessed(house, drawn_answers(house))
+    for kind in audit_score(it, drawn_hunches(it.notes, house)) { kinds.add(kind) }
+  }
+
+  expect kinds
+    == Set.of(["met twice", "put right", "right new", "right old", "wrong new", "wrong old"])
 }
