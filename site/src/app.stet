@@ -52,7 +52,7 @@ view Page() {
   <div id="top" class="page dark" on.keydown={hear_key(event)}>
     <Header/>
     if session.screen == :memoir {
-      <Ending life={session.life} on.leave={ask_to_leave("This memoir will be lost.")}/>
+      <Ending life={session.life} hunches={session.hunches} on.leave={ask_to_leave("This memoir will be lost.")}/>
     } else {
       <Game/>
     }

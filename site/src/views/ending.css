@@ -4,6 +4,8 @@
 .tally div { display: flex; flex-direction: column-reverse }
 .tally dt { color: var(--faded); font-size: 0.95rem; font-weight: 400 }
 .tally dd { margin: 0; color: var(--green); font-size: 2.1rem; line-height: 1.2 }
+.tally .score { grid-column: 1 / -1 }
+.tally .score dd { color: var(--water) }
 
 .book { overflow: hidden; border-radius: var(--radius) }
 .spread { display: grid; grid-template-columns: 1fr 1fr }
@@ -24,11 +26,13 @@
 
 .record { display: flex; align-items: baseline; gap: 1rem }
 .record b { flex: 0 0 2.4rem; color: #735d30; font-size: 0.9rem }
-.influence, .mistake, .namesake { font-size: 0.9rem; font-style: italic }
-.waking :is(.influence, .mistake) { margin-top: 0.3rem }
+.influence, .mistake, .remark, .namesake { font-size: 0.9rem; font-style: italic }
+.waking :is(.influence, .mistake, .remark) { margin-top: 0.3rem }
 .influence, .namesake { color: #65593b }
 .swayed { color: #35670f }
-.mistake { color: #a2331f }
+.mistake, .met_twice, .wrong { color: #a2331f }
+.right { color: #1b5e7a }
+.right, .wrong { font-style: normal }
 
 .household { display: grid; gap: 1rem; text-align: center }
 .household h2 { font-size: 2.1rem }

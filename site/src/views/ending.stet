@@ -2,18 +2,22 @@
 import browser
 import ../paint/kitchen { long_after, paint_kitchen }
 import ../paint/tableau { tableau_of }
+import ../rules/hunches { Hunches }
 import ../rules/life { Life }
 import ../rules/newcomers { surname }
+import ../rules/score { Score }
 import ../rules/verdict
 import ../words/household { generations }
 import ../words/memoir { Passage, last_words, legacy, namesake_sentences, passages }
+import ../words/scoring { final_score, remarks, score_sentence }
 import ./portrait { Portrait }
 
-pub view Ending(life: Life, on.leave) {
+pub view Ending(life: Life, hunches: Hunches, on.leave) {
   live closing = last_words(life)
+  live score = final_score(life, hunches)
 
   <main id="panel" class="ending" tabindex="-1">
-    <Tally life={life}/>
+    <Tally life={life} score={@score}/>
     <div class="book">
       <div class="spread heading">
         <h2 class="memoir">"My Life So Far"<small>"A memoir, by the moss"</small></h2>
@@ -22,11 +26,14 @@ pub view Ending(life: Life, on.leave) {
           <small>"The chronicle of the {surname(life.house)} house, No. {life.house}"</small>
         </h2>
       </div>
-      for passage in passages(life) { <Spread life={life} passage={passage}/> }
+      for passage in passages(life) {
+        <Spread life={life} hunches={hunches} passage={passage}/>
+      }
       <div class="spread closing">
         <div class="memoir"><p>{@closing.0}</p></div>
         <div class="chronicle">
           <p>{@closing.1}</p>
+          if @score is some(score) { <p>{score_sentence(score)}</p> }
           if legacy(life) is some(text) { <p class="swayed">{text}</p> }
           for i, sentence in namesake_sentences(life) key i { <p class="namesake">{sentence}</p> }
         </div>
@@ -42,7 +49,7 @@ pub view Ending(life: Life, on.leave) {
   </main>
 }
 
-view Tally(life: Life) {
+view Tally(life: Life, score: Score?) {
   live guesses = verdict.guesses(life)
 
   <dl class="tally">
@@ -56,10 +63,15 @@ view Tally(life: Life) {
       <dd>"{@guesses.count(guess => not guess.is_right())} of {@guesses.size}"</dd>
     </div>
     <div><dt>"Minds changed"</dt><dd>"{verdict.minds_changed(life)}"</dd></div>
+    if score is some(it) {
+      <div class="score"><dt>"You against the moss"</dt><dd>"{it.player} to {it.moss}"</dd></div>
+    }
   </dl>
 }
 
-view Spread(life: Life, passage: Passage) {
+view Spread(life: Life, hunches: Hunches, passage: Passage) {
+  live remarked = if passage.is_waking { remarks(life, hunches, passage.from) } else { [] }
+
   <div class="spread" class.waking={passage.is_waking} class.slept={not passage.is_waking}>
     <div class="memoir">
       if passage.is_waking { <Keepsake life={life} year={passage.from}/> }
@@ -78,6 +90,9 @@ view Spread(life: Life, passage: Passage) {
               <p class="influence" class.swayed={record.is_swayed}>{text}</p>
             }
             for i, mistake in passage.mistakes key i { <p class="mistake">{mistake}</p> }
+            for i, remark in @remarked key i {
+              <p class="remark {remark.outcome.name}">{remark.text}</p>
+            }
           </div>
         </div>
       }

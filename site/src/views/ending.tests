@@ -1,6 +1,8 @@
+import json
 import test_tabs { BrowserTab, css, open_tab }
-import ../playing { press, restore, settle_in, wake_through }
-import ../rules/samples { played_in }
+import ../playing { choose, press, restore, settle_in, wake_through }
+import ../rules/progress { House, Progress, Saved, Step }
+import ../rules/samples { answers_in, played_in }
 
 with test_tabs
 
@@ -193,4 +195,133 @@ test "a whole game: twelve wakings, a long last sleep, the memoir, and another s
   tab.click("Find another sill")
   press(tab, "Leave")
   expect tab.is_visible("Settle on the sill")
+}
+
+data Game { house: House, wakings: List<Int> }
+
+const life_a = Game { house: 7, wakings: [1946, 1962, 1969, 2004] }
+
+const life_b = Game {
+  house: 42,
+  wakings: [1946, 1952, 1956, 1968, 1973, 1979, 1986, 1997, 2002, 2008, 2017, 2025],
+}
+
+// Saves the answers up to this year, as another tab might, and keeps the hunches so far.
+fn skip_to(tab: BrowserTab, game: Game, year: Int, step: Step) {
+  var progress = playing.saved_progress(tab) else Progress { house: game.house }
+  progress.answers = answers_in(game.house, game.wakings, until: year)
+  progress.step = step
+  tab.store(:local, "moss", json.encode(Saved { progress }))
+}
+
+// Each choice is a year, the moss's name for a face in that year, and an answer to "Who was this?".
+fn ending_after(game: Game, choices: [(Int, Str, Str)]) -> BrowserTab {
+  tab = open_tab("/")
+  tab.set_frame_rate(1)
+  tab.store(:local, "moss", "\{}")
+  for (year, name, answer) in choices {
+    skip_to(tab, game, year, :musing)
+    choose(tab, name, answer)
+  }
+
+  skip_to(tab, game, 2025, :feeling)
+  press(tab, "Read the memoir")
+  tab
+}
+
+// The chronicle's lines on who was who, under one waking.
+fn lines_under(tab: BrowserTab, year: Int) -> List<Text> {
+  row = List
+      .filled_by(25, i => i + 1)
+      .first_where(n => tab.texts(css(".waking:nth-child({n}) b")) == ["{year}"])
+    else panic("the moss didn't wake in {year}")
+  tab.texts(css(".waking:nth-child({row}) :is(.mistake, .remark)"))
+}
+
+fn score_shown(tab: BrowserTab) -> List<Text> { tab.texts(css(".tally .score > *")) }
+
+test "a right hunch is scored in the tally and the closing, and follows the moss's mistake" {
+  tab = ending_after(life_a, [(1969, "Wren", "Wren 1962"), (1969, "Wren", "Someone new")])
+  expect score_shown(tab) == ["You against the moss", "7 to 6"]
+  expect tab.texts(css(".tally dd"))[2] == "1 of 7"
+  expect tab.texts(css(".closing .chronicle p"))[1]
+    == "Of 7 faces, you placed 7 and the moss placed 6."
+  expect lines_under(tab, 1969) == [
+    "This “Wren” was Frances, mistaken for her mother, Edith.",
+    "You were right: Frances was someone new.",
+  ]
+}
+
+test "wrong hunches cost faces, and are told in the room's order and not as they were made" {
+  tab = ending_after(life_a, [
+    (1969, "Wren", "Someone new"), (2004, "Conker", "Someone new"), (2004, "Wren", "Wren 1969"),
+  ])
+  expect score_shown(tab)[1] == "5 to 6"
+  wrong: List<Text> = [
+    "You took Edith for Frances, whom you saw in 1969.",
+    "You took Harold for someone new, but first saw him in 1946.",
+  ]
+  expect lines_under(tab, 2004) == wrong and tab.texts(css(".wrong")) == wrong
+  expect tab.texts(css(".right")) == ["You were right: Frances was someone new."]
+}
+
+test "a hunch that was withdrawn leaves the ending as it would have been" {
+  plain = ending_after(life_a, []).screen()
+  tab = ending_after(life_a, [
+    (2004, "Wren", "Wren 1969"),
+    (2004, "Wren", "Go along with the moss"),
+  ])
+  expect tab.screen() == plain and tab.count(css(".score, .remark")) == 0
+}
+
+test "a player can place every face, and the memoir is none the wiser" {
+  set_time_limit(120s)
+  plain = ending_after(life_b, [])
+  unchanged = css(".memoir p, .record p:not(.remark), .household li, .tally div:not(.score)")
+  words = plain.texts(unchanged)
+
+  // Maya was met twice, but that goes unsaid without a hunch.
+  expect plain.count(css(".remark")) == 0
+  plain.close()
+  tab = ending_after(life_b, [
+    (1973, "Soot", "Spore 1952"),
+    (1986, "Soot", "Someone new"),
+    (2002, "Spore", "Someone new"),
+    (2025, "Conker", "Someone new"),
+    (2025, "Nutmeg", "Spore 2002"),
+    (2025, "Soot", "Soot 1986"),
+  ])
+  expect score_shown(tab)[1] == "24 to 18" and tab.texts(css(".tally dd"))[2] == "5 of 24"
+  expect tab.texts(css(".closing .chronicle p"))[1]
+    == "Of 24 faces, you placed 24 and the moss placed 18."
+  expect lines_under(tab, 1973).last() == "You were right: you had seen Martin in 1952."
+  expect lines_under(tab, 2025)[..2].all(line => line.contains("mistaken for"))
+  expect lines_under(tab, 2025)[2..] == [
+    "This “Nutmeg” was Maya, first seen in 2002.",
+    "You were right: you had seen Maya in 2002.",
+    "You were right: Colin was someone new.",
+    "You were right: you had seen Keith in 1986.",
+  ]
+  expect tab.texts(unchanged) == words
+  tab.resize(390, 800)
+  expect not tab.overflows_horizontally(css("html, .chronicle"))
+}
+
+test "a player can do worse than the moss" {
+  tab = ending_after(life_b, [
+    (1973, "Soot", "Someone new"), (1979, "Wren", "Teasel 1968"), (2008, "Sorrel", "Someone new"),
+  ])
+  expect score_shown(tab)[1] == "16 to 18"
+  expect tab.texts(css(".wrong")) == [
+    "You took Martin for someone new, but first saw him in 1952.",
+    "You took Hilda for Frances, whom you saw in 1968.",
+    "You took Gemma for someone new, but first saw her in 1997.",
+  ]
+}
+
+test "someone whose old face the moss has renamed wasn't met twice" {
+  tab = ending_after(life_b, [(1997, "Teasel", "Someone new")])
+  expect score_shown(tab)[1] == "18 to 18"
+  expect lines_under(tab, 1997) == ["You were right: Gemma was someone new."]
+  expect tab.texts(css(".met_twice")) == ["This “Nutmeg” was Maya, first seen in 2002."]
 }
