@@ -52,7 +52,11 @@ view Page() {
   <div id="top" class="page dark" on.keydown={hear_key(event)}>
     <Header/>
     if session.screen == :memoir {
-      <Ending life={session.life} hunches={session.hunches} on.leave={ask_to_leave("This memoir will be lost.")}/>
+      <Ending
+        life={session.life}
+        hunches={session.hunches}
+        on.leave={ask_to_leave("This memoir will be lost.")}
+      />
     } else {
       <Game/>
     }
