@@ -34,6 +34,13 @@ pub fn faces_before(memory: Memory, year: Int) -> List<Face> {
 
 // Whether this is one of the answers to "Who was this?". In the first waking there are none.
 pub fn is_offered(memory: Memory, face: Face, hunch: Hunch) -> Bool {
+  spec faces = memory.sightings
+  claim result
+    == (0 <= face < faces.size and match hunch {
+      :someone_new => any other in faces { other.year < faces[face].year }
+      :same_as(other) => 0 <= other < faces.size and faces[other].year < faces[face].year
+    })
+
   sighting = memory.sightings.get(face) else return false
   earlier = faces_before(memory, sighting.year)
   match hunch {
@@ -45,6 +52,10 @@ pub fn is_offered(memory: Memory, face: Face, hunch: Hunch) -> Bool {
 // Nobody is in a room twice, so an old face can be chosen for only one face of a scene.
 pub fn is_taken(memory: Memory, hunches: Hunches, face: Face, hunch: Hunch) -> Bool {
   require 0 <= face < memory.sightings.size
+  claim result
+    == (hunch is :same_as(_) and any other, sighting in memory.sightings {
+      other != face and sighting.year == memory.sightings[face].year and hunches.get(other) == hunch
+    })
 
   year = memory.sightings[face].year
   hunch != :someone_new

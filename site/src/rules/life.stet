@@ -174,6 +174,24 @@ pub proof fn one_more_answer(house: Int, answers: [Bool], longer: [Bool], is_wak
   }
 }
 
+// A face keeps its place in the memory and its year, and a further waking is later than them all.
+pub proof fn faces_keep_their_years(house: Int, answers: [Bool], longer: [Bool], is_waking: Bool) {
+  require longer == answers + [is_waking]
+  claim if replay(house, answers) returns before {
+    if replay(house, longer) returns after {
+      after.memory.sightings.size >= before.memory.sightings.size
+        and every i, seen in before.memory.sightings {
+          after.memory.sightings[i].year == seen.year
+            and if is_waking and before.approaching() is not none {
+              after.wakings.last() != seen.year
+            }
+        }
+    }
+  }
+
+  one_more_answer(house, answers, longer, is_waking)
+}
+
 // The rest of this file is only for the claims.
 
 spec fn splash_count(family: Family) -> Int { family.chronicle.count(entry => entry.has_splash) }

@@ -2,7 +2,7 @@
 import json { Json }
 import ./event { Entry }
 import ./hunches { Face, Hunch, Hunches, is_offered, is_seen_in, is_taken }
-import ./life { Life, replay }
+import ./life { Life, faces_keep_their_years, replay }
 
 pub type House = Int where 1 <= it <= 9999, "Choose a number from 1 to 9999."
 
@@ -109,6 +109,19 @@ pub fn Progress.set_hunch(edit self, face: Face, hunch: Hunch?) {
     other == face or @hunches.get(other) == (old @hunches).get(other)
   }
 
+  // A hunch is taken just when its face is in "Who were they?", and it's an answer that's on offer.
+  spec lived = replay(old @house, old @answers)
+  spec is_allowed = old @step == :musing
+    and is_in_last_waking(lived, face)
+    and (hunch is not some(it)
+      or (is_offered(lived.memory, face, it)
+        and not is_taken(lived.memory, old @hunches, face, it)))
+  claim @hunches.get(face) == if is_allowed { hunch } else { (old @hunches).get(face) }
+
+  claim if nobody_is_in_a_room_twice(lived, old @hunches) {
+    nobody_is_in_a_room_twice(lived, @hunches)
+  }
+
   if @step != :musing { return }
   life = replay(@house, @answers)
   year = life.wakings.last() else return
@@ -124,6 +137,12 @@ pub fn Progress.set_hunch(edit self, face: Face, hunch: Hunch?) {
 
 // Whether this is the same screen of the same life, whatever hunches have been made on it since.
 pub fn Saved.is_still_at(self, seen: Saved) -> Bool {
+  claim result
+    == (@progress is some(it)
+      and seen.progress is some(was)
+      and @lives_begun == seen.lives_begun
+      and it == Progress { ..was, hunches: it.hunches })
+
   (some(now), some(then)) = (@progress, seen.progress) else return false
   @lives_begun == seen.lives_begun
     and now.house == then.house
@@ -135,11 +154,12 @@ pub fn Saved.is_still_at(self, seen: Saved) -> Bool {
 // gone.
 pub fn Saved.set_hunch(edit self, seen: Saved, face: Face, hunch: Hunch?) {
   claim @lives_begun == old @lives_begun
-  claim match (old @progress, @progress) {
-    (some(before), some(after)) =>
-      after.house == before.house and after.answers == before.answers and after.step == before.step
-    (none, none) => true
-    else => false
+  claim if old @progress is some(before) and (old self).is_still_at(seen) {
+    @progress is some(after)
+      and identical(after, with_hunch(before, face, hunch))
+      and identical(after, Progress { ..before, hunches: after.hunches })
+  } else {
+    identical(self, old self)
   }
 
   if @is_still_at(seen) and edit @progress is some(progress) { progress.set_hunch(face, hunch) }
@@ -169,4 +189,77 @@ pub fn Saved.leave(edit self, meant: Saved) {
   if @lives_begun != meant.lives_begun { return }
   (some(current), some(seen)) = (@progress, meant.progress) else return
   if current.house == seen.house and current.answers.starts_with(seen.answers) { @progress = none }
+}
+
+// Once the player has gone on from a waking, its hunches are fixed for the rest of that life. Going
+// on leaves its faces behind, and after that no move or hunch brings one back, or changes its
+// hunch.
+pub proof fn going_on_fixes_the_hunches(progress: Progress, face: Face) {
+  require progress.step == :musing
+  claim if after_move(progress, :go_on) returns after {
+    if is_in_last_waking(replay(progress.house, progress.answers), face) {
+      stays_fixed(progress, after, face)
+    }
+  }
+}
+
+pub proof fn no_move_unfixes_one(progress: Progress, face: Face, move: Move) {
+  claim if after_move(progress, move) returns after {
+    if replay(after.house, after.answers) returns _ {
+      if is_left_behind(progress, face) { stays_fixed(progress, after, face) }
+    }
+  }
+
+  if after_move(progress, move) returns after {
+    if after.answers != progress.answers {
+      faces_keep_their_years(progress.house, progress.answers, after.answers, move == :wake)
+    }
+  }
+}
+
+pub proof fn no_hunch_unfixes_one(progress: Progress, face: Face, other: Face, hunch: Hunch?) {
+  claim if with_hunch(progress, other, hunch) returns after {
+    if is_left_behind(progress, face) { stays_fixed(progress, after, face) }
+  }
+}
+
+// The rest of this file is only for the claims.
+
+spec fn is_in_last_waking(life: Life, face: Face) -> Bool {
+  0 <= face < life.memory.sightings.size and life.wakings.last() == life.memory.sightings[face].year
+}
+
+// The face has been seen, and its waking is no longer on show.
+spec fn is_left_behind(progress: Progress, face: Face) -> Bool {
+  life = replay(progress.house, progress.answers)
+  0 <= face < life.memory.sightings.size
+    and not (progress.step is :watching | :musing and is_in_last_waking(life, face))
+}
+
+spec fn stays_fixed(before: Progress, after: Progress, face: Face) -> Bool {
+  is_left_behind(after, face) and after.hunches.get(face) == before.hunches.get(face)
+}
+
+spec fn nobody_is_in_a_room_twice(life: Life, hunches: Hunches) -> Bool {
+  every i, a in life.memory.sightings {
+    every j, b in life.memory.sightings {
+      i == j
+        or a.year != b.year
+        or hunches.get(i) is not some(:same_as(_))
+        or hunches.get(i) != hunches.get(j)
+    }
+  }
+}
+
+// A claim can't call code that edits, so these call it on a copy.
+fn after_move(progress: Progress, move: Move) -> Progress {
+  var after = copy progress
+  after.make(move, screen_for(progress.step, replay(progress.house, progress.answers)))
+  after
+}
+
+fn with_hunch(progress: Progress, face: Face, hunch: Hunch?) -> Progress {
+  var after = copy progress
+  after.set_hunch(face, hunch)
+  after
 }

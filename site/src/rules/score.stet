@@ -27,6 +27,7 @@ pub fn first_face(all: [Guess], face: Face) -> Face {
 
 pub fn is_right(all: [Guess], face: Face, hunch: Hunch) -> Bool {
   require 0 <= face < all.size
+  claim result == is_true(all, face, hunch)
 
   match hunch {
     :someone_new => first_face(all, face) == face
@@ -35,6 +36,23 @@ pub fn is_right(all: [Guess], face: Face, hunch: Hunch) -> Bool {
 }
 
 pub fn score(all: [Guess], hunches: Hunches) -> Score {
+  spec faces = range_list(0, all.size)
+  claim result.faces == all.size
+  claim result.moss == faces.count(face => is_placed_by_the_moss(all, face))
+  claim result.player == faces.count(face => match hunches.get(face) {
+    some(hunch) => is_true(all, face, hunch)
+    none => is_placed_by_the_moss(all, face)
+  })
+
+  // A player who's never wrong doesn't lose, and one who's never right doesn't win.
+  claim if (every face, hunch in hunches { is_true(all, face, hunch) }) {
+    result.player >= result.moss
+  }
+
+  claim if (every face, hunch in hunches { not is_true(all, face, hunch) }) {
+    result.player <= result.moss
+  }
+
   var player = 0, moss = 0
   for face, guess in all {
     moss_placed = guess.is_right() and not is_met_twice(all, face)
@@ -49,4 +67,21 @@ pub fn score(all: [Guess], hunches: Hunches) -> Score {
   }
 
   Score { faces: all.size, player, moss }
+}
+
+// The rest of this file is only for the claims.
+
+spec fn is_placed_by_the_moss(all: [Guess], face: Face) -> Bool {
+  all.get(face) is some(guess) and guess.truth == guess.taken_for and every earlier in 0..face {
+    not guess.sighting.is_first
+      or all[earlier].truth != guess.truth
+      or all[earlier].sighting.figure == guess.sighting.figure
+  }
+}
+
+spec fn is_true(all: [Guess], face: Face, hunch: Hunch) -> Bool {
+  all.get(face) is some(guess) and match hunch {
+    :someone_new => every earlier in 0..face { all[earlier].truth != guess.truth }
+    :same_as(other) => all.get(other)?.truth == guess.truth
+  }
 }
