@@ -2,6 +2,7 @@
 import icons { Icon }
 import widgets/dialog
 import widgets/tooltips
+import ./rules/verdict
 import ./session
 import ./sound
 import ./views/controls { hear_key }
@@ -22,6 +23,10 @@ claim never uses Storage.set except [
   session.leave_the_house,
   sound.toggle,
 ]
+
+// Only the ending asks who a face really was, so no other screen can tell a right hunch from a
+// wrong one.
+claim never uses verdict.guesses except [Ending]
 
 action ask_to_leave(warning: Text) {
   skip if running
