@@ -325,3 +325,28 @@ test "someone whose old face the moss has renamed wasn't met twice" {
   expect lines_under(tab, 1997) == ["You were right: Gemma was someone new."]
   expect tab.texts(css(".met_twice")) == ["This “Nutmeg” was Maya, first seen in 2002."]
 }
+
+test "a crowded life, with a hunch about every face, fits a small phone to the end" {
+  set_time_limit(120s)
+  wakings: List<Int> = [1947, 1953, 1962, 1975, 1977, 1979, 1999, 2003, 2004, 2006, 2015, 2025]
+  tab = playing.musing_after(1127, wakings)
+  tab.resize(320, 568)
+  var progress = playing.saved_progress(tab) else panic("nothing is saved")
+
+  // The first waking has three faces.
+  for face in 3..52 { progress.hunches[face] = :someone_new }
+  tab.store(:local, "moss", json.encode(Saved { progress }))
+  tab.click(css(".musings li:first-child .ask"))
+  expect tab.bounding_boxes(css(".who canvas")).all(box => box.width >= 72.0)
+  expect not tab.overflows_horizontally(css("html, .who, .answers, .answers button"))
+  tab.click("Close")
+  expect tab.count(css(".mark")) == 49
+  press(tab, "Curl up and sleep")
+  press(tab, "Read the memoir")
+  expect tab.count(css(".right, .wrong")) == 49
+    and not tab.overflows_horizontally(css("html, .chronicle"))
+
+  // Each person is new just once, and the first waking's faces go with the moss.
+  people_seen = tab.texts(css(".tally dd"))[1].cut(' ').0
+  expect score_shown(tab)[1].starts_with("{people_seen} to ")
+}

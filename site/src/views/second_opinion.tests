@@ -217,6 +217,8 @@ test "a hunch can be made when nothing can be saved" {
   choose(tab, "Wren", "Wren 1946")
   choose(tab, "Wren", "Someone new")
   expect hunches_shown(tab) == ["Your hunch: someone new."]
+  press(tab, "Curl up and sleep")
+  expect tab.is_visible("Sleep on") and tab.count(css(".mark")) == 1
 }
 
 test "a save's hunches about faces that never were are left out" {
@@ -259,4 +261,12 @@ test "until the memoir, a right hunch and a wrong one look alike" {
 
   // This Wren is Edith, as she was in 1946.
   expect screens_after("Wren 1946") == screens_after("Conker 1946")
+}
+
+test "no run of clicks, keys and reloads among the hunches makes the page panic" {
+  set_time_limit(120s)
+  tab = musing_after(7, [1946, 1962, 1969, 2004])
+  tab.click(know_better(tab, "Wren"))
+  tab.run_random_steps(40)
+  expect tab.is_visible("The Moss on the Sill")
 }
