@@ -41,11 +41,11 @@ answer to have been saved.
 
 **A saved life, finished or not, is erased only after you've agreed to leave that life.** "Start over" and
 "Find another sill" both ask "Leave this sill?", and it's proved that no part of the page leaves without a
-yes to that question. The compiler checks that only beginning, making a move, leaving and the sound button
-write to storage. It's proved that beginning never replaces a saved life, and that leaving erases only the
-one that it's given, and not one that was begun since, even in the same house. That the page saves just
-what those rules say, and gives leaving the life that you were asked about, is only tested. A life that
-another tab has only played further is still that life.
+yes to that question. The compiler checks that only beginning, making a move, having a hunch, leaving and
+the sound button write to storage. It's proved that neither beginning nor a hunch replaces a saved life,
+and that leaving erases only the one that it's given, and not one that was begun since, even in the same
+house. That the page saves just what those rules say, and gives leaving the life that you were asked
+about, is only tested. A life that another tab has only played further is still that life.
 
 **The moss identifies people solely by resemblance.** Its memory is given looks, and never a name or an
 id. These are proved:
@@ -116,12 +116,29 @@ same person as any face from an earlier waking, or go along with the moss again.
 - You've placed a face if your hunch is right, or if you have none and the moss placed it.
 - The ending of a life with a hunch gives the score, and a line for each face met twice and each hunch. The
   ending of any other life has none of these.
+- "Who was this?" highlights your present answer. It also closes, changing nothing, at a click outside it,
+  or when another tab goes on.
 
-These must always hold:
+It's proved that a hunch is taken just when its face is in the latest waking's "Who were they?", and its
+answer is on offer and not chosen for another face there. The order of the old faces, their names and the
+marks are only tested.
 
-- A hunch changes nothing of the family, or of the moss's guesses and memoir.
-- Once you've gone on from a waking, its hunches are fixed for the rest of that life.
-- Until the memoir is open, the page treats a right hunch and a wrong one alike.
+It's proved that the score counts faces as above, that a player who's never wrong doesn't lose, and that
+one who's never right doesn't win. Finding whose each face really was, and the ending's lines, are only
+tested, against the witness in several hundred houses.
+
+**A hunch changes nothing of the family, or of the moss's guesses and memoir.** Those are replayed from the
+house and the answers, and it's proved that a hunch changes neither. That the page shows the same memoir
+with hunches as without is only tested.
+
+**Once you've gone on from a waking, its hunches are fixed for the rest of that life.** It's proved that no
+later move or hunch changes them, and that an answer meant for another screen or another life does nothing.
+That the page says which screen you were asked on is only tested. As with any answer, a reload can undo
+going on if that couldn't be saved.
+
+**Until the memoir is open, the page treats a right hunch and a wrong one alike.** The compiler checks that
+only the ending calls `verdict.guesses`, which says who each face was, and which the score goes by. That
+the other screens read alike is only tested, in one life.
 
 ## What the brief left open
 
@@ -163,15 +180,18 @@ The owner has settled these. The figures are from games with drawn answers.
 All of it is in site/src.
 
 - rules/ has the game, with no vars or views. Start at life.stet. memory.stet is the moss's mind,
-  family.stet is the truth, and fate.stet decides each year.
+  family.stet is the truth, and fate.stet decides each year. hunches.stet has the player's guesses, and
+  score.stet judges them.
 - words/ has the scripts, the moss's thoughts and the memoir.
 - paint/ draws on the canvas.
 - session.stet has the page's state, and app.stet and views/ have its markup.
 
-A save is just the house number and the answers, and the life is replayed from them. So a change to how
-fate.stet or newcomers.stet rolls its dice changes every saved game, and house 7, which the tests play in.
+A save is just the house number, the answers and the hunches, and the life is replayed from the first two.
+A hunch knows a face by its place among all that the moss has seen. So a change to how fate.stet or
+newcomers.stet rolls its dice changes every saved game, and house 7, which the tests play in.
 A test in fate.tests keeps a checksum of 200 families, so that this doesn't happen unnoticed.
 
 The page uses Stet's look, icons, dialog, tooltips and shortcuts. It leaves out extra/data_table, since
 the memoir and the chronicle are facing pages of prose with nothing to sort or filter, and
-extra/tree_view, since the family is four rows of portraits with nothing to open or select.
+extra/tree_view, since the family is four rows of portraits with nothing to open or select. "Who was
+this?" has plain buttons and not a combobox, since a face is picked by looking and not by typing.
