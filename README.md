@@ -10,7 +10,7 @@ for her mother. If you know better, you can have a hunch of your own. At the end
 the true chronicle, and your hunches are scored against its guesses.
 
 The game is saved in the browser as you go. The same number and the same answers always give the same
-family, so you can hand a house to a friend.
+family, so the ending gives you a link that takes a friend to your house.
 
 It's written in Stet, whose pages are experimental, and it has been tried only in Chromium. These
 commands need Node 22.15 or later, and the tests need Chromium.
@@ -140,6 +140,25 @@ going on if that couldn't be saved.
 only the ending calls `verdict.guesses`, which says who each face was, and which the score goes by. That
 the other screens read alike is only tested, in one life.
 
+## Sending a house
+
+The ending gives a link, and a button that copies it. The link is the address that the game is served at,
+with `?house=42` as its only query, and no fragment.
+
+- A link opens the title screen, with its house in "House number". The invitation shows while the field has
+  that house.
+- Its number is one to four digits, from 1 to 9999, and the first `house` counts. Any other value gets "That
+  link doesn't name a house.", which stays whatever you type.
+- Settling takes every `house` out of the address, and leaves the rest. Back doesn't return to the link.
+- **Opening a link erases nothing.** If a life is saved, finished or not, the title screen also offers to go
+  back to it, and "Settle on the sill" first asks "Leave this sill?", even for the same house. "Stay" goes back
+  to the saved life too. Going back takes `house` out of the address, as settling does.
+- If another tab begins a life while you're being asked, "Leave" keeps that life, and the invitation.
+
+**Settling by a house's link gives the same life as typing its number.**
+
+**A link tells nothing but the house number.**
+
 ## What the brief left open
 
 - The house passes from mother to eldest daughter, so there's always a daughter to mistake.
@@ -174,6 +193,7 @@ The owner has settled these. The figures are from games with drawn answers.
   face only in age is never corrected.
 - **"Had it slept" speaks of one splash,** and **a life that another tab has played further is the same
   life.**
+- **Someone first seen as a baby can be met twice,** though the moss can never match a baby to anyone older.
 
 ## The code
 
