@@ -10,7 +10,10 @@ import ./views/panels { Asleep, LastSleep, Omen, Scene, Title }
 import ./views/gauges { Timeline, WakingsLeft }
 import ./views/ending { Ending }
 import ./views/musings { Acquaintances, Foretaste, Musings }
+import ./views/sending { BrowserCopier, Copier }
 import ./views/window { Picture }
+
+with Copier = BrowserCopier {}
 
 // On every screen, a saved life is erased only once the player has agreed to leave. The only other
 // ways to its save are beginning, making a move and having a hunch, and none of those loses a life.

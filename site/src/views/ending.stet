@@ -5,12 +5,14 @@ import ../paint/tableau { tableau_of }
 import ../rules/hunches { Hunches }
 import ../rules/life { Life }
 import ../rules/newcomers { surname }
+import ../rules/progress { House }
 import ../rules/score { Score }
 import ../rules/verdict
 import ../words/household { generations }
 import ../words/memoir { Passage, last_words, legacy, namesake_sentences, passages }
 import ../words/scoring { final_score, remarks, score_sentence }
 import ./portrait { Portrait }
+import ./sending { SendHouse }
 
 pub view Ending(life: Life, hunches: Hunches, on.leave) {
   live closing = last_words(life)
@@ -41,9 +43,7 @@ pub view Ending(life: Life, hunches: Hunches, on.leave) {
     </div>
     <Household life={life}/>
     <footer>
-      <p>
-        "That was house number {life.house}. Give a friend the number, and see whom they think they met."
-      </p>
+      <SendHouse key={life.house} house={House(life.house)}/>
       <button class="primary" on.click={on.leave()}>"Find another sill"</button>
     </footer>
   </main>
