@@ -112,7 +112,7 @@ view Game() {
         <Asleep/>
       } else {
         match session.screen {
-          :title => <Title/>
+          :title => <Title key={session.invitation} invitation={session.invitation}/>
           :omen(entry) => <Omen entry={entry}/>
           :scene(entry) => <Scene entry={entry}/>
           :musing(_) => <Musings/>

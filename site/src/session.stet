@@ -1,8 +1,10 @@
 // The page's state: the game in hand, and the short pauses in which time is seen to pass.
+import router
 import storage
 import ./rules/family { first_year, last_year }
 import ./rules/hunches { Face, Hunch, Hunches, possible }
 import ./rules/life { Life, replay }
+import ./rules/link { Invitation, invitation_in, without_invitation }
 import ./rules/memory { Memory }
 import ./rules/progress { House, Move, Progress, Saved, Screen, screen_for }
 
@@ -14,6 +16,7 @@ const longest_drift = 4s
 // Each answer is saved as it's given, so reloading the page doesn't turn back time.
 live saved = storage.slot("moss", Saved {}, on.outside_change: stop_drifting())
 pub live save: Saved = @saved.value
+pub live invitation: Invitation? = invitation_in(router.url)
 live progress: Progress? = @save.progress
 
 pub live life: Life = replay(@progress?.house else 1, @progress?.answers else [])
@@ -48,7 +51,17 @@ pub live is_ready = not pause.running
 
 pub fn begin(house: House) {
   @saved.change(it => it.begin(house))
+  drop_invitation()
   pause(first_year)
+}
+
+fn drop_invitation() {
+  if @invitation is none { return }
+
+  // A browser's address may begin with two slashes or have a backslash, and an Href may not. These
+  // spellings lead to the same place.
+  address = "/.{without_invitation(router.url)}".replace(`\`, "%5C")
+  router.replace(Href.on_this_site(address) else panic("the page's own address is on this site"))
 }
 
 pub fn leave_the_house(meant: Saved) {

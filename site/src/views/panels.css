@@ -1,5 +1,7 @@
 .omen, .signs, .asleep { animation: appear 0.6s both }
 
+.invitation { min-height: 1lh; color: var(--amber); font-size: 1.15rem }
+
 .begin { display: flex; flex-direction: row; align-items: end; gap: 0.75rem; margin-top: 0.5rem }
 .begin label { flex: 0 0 7.5rem }
 .begin input { height: 3rem; font-size: 1.15rem }

@@ -1,6 +1,7 @@
 // The words and buttons beside the picture, one view for each screen.
 import ../rules/event { Entry }
 import ../rules/family { last_year }
+import ../rules/link { Invitation }
 import ../rules/progress { House }
 import ../session
 import ../words/script { Season, Splash }
@@ -8,8 +9,12 @@ import ../words/telling { true_script }
 import ./controls { MoveButton }
 import ./portrait { Portrait }
 
-pub view Title() {
-  var house: House? = House(1 + Random.below(9999))
+pub view Title(invitation: Invitation?) {
+  var house: House? = if invitation is some(:to(invited)) {
+    invited
+  } else {
+    House(1 + Random.below(9999))
+  }
 
   <h2>"Eighty years. Twelve wakings."</h2>
   <p>
@@ -21,6 +26,16 @@ pub view Title() {
   <p>
     "If you think that the moss has the wrong person, say so with a hunch, and learn at the end who did better."
   </p>
+
+  // This keeps its place when it's empty, so that the field doesn't move as you type.
+  if invitation is some(link) {
+    <p class="invitation">
+      match link {
+        :to(invited) => if @house == invited { "You've been invited to house {invited}." }
+        :nowhere => "That link doesn't name a house."
+      }
+    </p>
+  }
   <form class="begin" on.submit={if @house is some(house) { session.begin(house) }}>
     <label>
       "House number"

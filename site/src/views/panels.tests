@@ -1,0 +1,132 @@
+// Opening a friend's link.
+import test_tabs { BrowserTab, css, open_tab }
+import ../playing { press, saved_progress, when }
+import ../rules/progress { House }
+
+with test_tabs
+
+const no_house = "That link doesn't name a house."
+
+fn follow(link: Str) -> BrowserTab {
+  tab = open_tab(link)
+  tab.set_frame_rate(1)
+  tab
+}
+
+fn is_invited_to(tab: BrowserTab, house: Int) -> Bool {
+  tab.value("House number") == "{house}" and tab.is_visible("You've been invited to house {house}.")
+}
+
+fn is_plain_title(tab: BrowserTab) -> Bool {
+  shown = tab.screen()
+  tab.is_visible("Settle on the sill")
+    and not shown.contains("invited")
+    and not shown.contains(no_house)
+}
+
+fn first_scene(tab: BrowserTab) -> List<Text> {
+  press(tab, "Settle on the sill")
+  press(tab, "Wake")
+  tab.texts(css(".lines p"))
+}
+
+test "a link invites you to its house until you've settled there" {
+  tab = follow("/?house=42")
+  expect is_invited_to(tab, 42) and not tab.is_visible(no_house)
+  expect tab.bounding_box(css(".invitation")).y < tab.bounding_box("House number").y
+  tab.reload()
+  tab.set_frame_rate(1)
+  expect is_invited_to(tab, 42)
+  press(tab, "Settle on the sill")
+  expect when(tab) == "Spring 1946" and tab.is_visible("12 wakings left")
+  expect tab.address() == "/"
+  press(tab, "Wake")
+  expect tab.texts(css(".lines p")).last() == "That's moss, Hilda. I'll scrape it off tomorrow."
+}
+
+test "the invitation shows only while the field has its house, and the field decides" {
+  tab = follow("/?house=42")
+  for other in ["", "42x", "43"] {
+    tab.type("House number", "42")
+    expect is_invited_to(tab, 42)
+    tab.type("House number", other)
+    expect is_plain_title(tab)
+  }
+
+  expect first_scene(tab).last() == "That's moss, Mabel. I'll scrape it off tomorrow."
+  expect tab.address() == "/"
+}
+
+test "the first `house` counts, and the rest of the address isn't passed on" {
+  set_time_limit(180s)
+  tab = follow("/?from=mail&house=007&house=42#top")
+  expect is_invited_to(tab, 7)
+  press(tab, "Settle on the sill")
+  expect tab.address() == "/?from=mail#top"
+  while tab.is_visible("Sleep on") { press(tab, "Sleep on") }
+  press(tab, "Read the memoir")
+  expect tab.is_visible("The chronicle of the Hallam house, No. 7")
+  expect tab.texts(css(".address")) == ["https://page.test/?house=7"]
+}
+
+test "the first and the last house have links" {
+  (house, names) = each((1, ["Albert", "Vera"]), (9999, ["Arthur", "Winnie"]))
+  tab = follow("/?house={house}")
+  expect is_invited_to(tab, house)
+  scene = first_scene(tab).join(" ")
+  expect names.all(name => scene.contains(name))
+}
+
+test "a link that names no house says so, and the game can still be begun" {
+  set_time_limit(120s)
+  tab = follow("/?house={each("0", "10000", "00042", "-3", "4.5", "42abc", "")}")
+  expect tab.is_visible(no_house) and not tab.screen().contains("invited")
+  number = tab.value("House number").to_int() else 0
+  expect 1 <= number <= 9999
+  press(tab, "Settle on the sill")
+  expect when(tab) == "Spring 1946" and saved_progress(tab)?.house == House(number)
+  expect tab.address() == "/"
+}
+
+test "an address without `house` has neither sentence, and is left alone" {
+  tab = follow("/?from=mail&#top")
+  expect is_plain_title(tab)
+  press(tab, "Settle on the sill")
+  expect when(tab) == "Spring 1946" and tab.address() == "/?from=mail&#top"
+}
+
+test "the invitation doesn't come back when you leave" {
+  tab = follow("/?from=mail")
+  tab.visit("/?house=42")
+  tab.set_frame_rate(1)
+  press(tab, "Settle on the sill")
+  tab.click("Start over")
+  press(tab, "Leave")
+  expect is_plain_title(tab)
+  tab.reload()
+  expect is_plain_title(tab)
+  tab.back()
+  expect is_plain_title(tab) and tab.address() == "/?from=mail"
+}
+
+test "settling by a link gives the same life as typing its number" {
+  invited = follow("/?house=0042")
+  typed = open_tab("/", browser: "another")
+  typed.set_frame_rate(1)
+  typed.type("House number", "42")
+  expect first_scene(invited) == first_scene(typed)
+  expect saved_progress(invited)?.house == 42
+  expect invited.stored(:local, "moss") == typed.stored(:local, "moss")
+}
+
+test "you can settle from an odd address" {
+  (link, after) = each(
+    ("/moss/index.html?house=42", "/moss/index.html"),
+    (`/?a=\&b=%&house=42#\`, "/?a=%5C&b=%#%5C"),
+    ("/.//?house=42", "//"),
+  )
+  tab = follow(link)
+  expect is_invited_to(tab, 42)
+  press(tab, "Settle on the sill")
+  expect when(tab) == "Spring 1946" and tab.address() == after
+}
