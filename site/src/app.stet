@@ -2,6 +2,7 @@
 import icons { Icon }
 import widgets/dialog
 import widgets/tooltips
+import ./rules/progress { House }
 import ./rules/verdict
 import ./session
 import ./sound
@@ -31,20 +32,41 @@ claim never uses Storage.set except [
 // wrong one.
 claim never uses verdict.guesses except [Ending]
 
-action ask_to_leave(warning: Text) {
-  skip if running
-
-  asked_about = copy session.save
-  detail = "{warning} You'd begin again from 1946, here or in another house."
-  if await dialog.confirm(
+fn agrees_to_leave(detail: Str) -> Bool {
+  await dialog.confirm(
     "Leave this sill?",
     detail: detail,
     accept: "Leave",
     decline: "Stay",
     is_destructive: true,
-  ) {
+  )
+}
+
+action ask_to_leave(warning: Text) {
+  skip if running
+
+  asked_about = copy session.save
+  detail = "{warning} You'd begin again from 1946, here or in another house."
+  if await agrees_to_leave(detail) { session.leave_the_house(asked_about) }
+}
+
+// Someone who came by a link may have a saved life, which has to be left first.
+action settle(house: House) {
+  skip if running
+
+  asked_about = copy session.save
+  if asked_about.progress is some(saved) {
+    lost = if saved.step == :reading { "memoir of" } else { "life in" }
+    detail = "Your {lost} house {saved.house} will be lost. You'd begin again from 1946, in house {house}."
+    if not await agrees_to_leave(detail) {
+      session.drop_invitation()
+      return
+    }
+
     session.leave_the_house(asked_about)
   }
+
+  session.begin(house)
 }
 
 // Each new screen is read from the top, which on a phone may have been scrolled away.
@@ -112,7 +134,7 @@ view Game() {
         <Asleep/>
       } else {
         match session.screen {
-          :title => <Title key={session.invitation} invitation={session.invitation}/>
+          :title => <Title key={session.invitation} invitation={session.invitation} on.settle={settle(value)}/>
           :omen(entry) => <Omen entry={entry}/>
           :scene(entry) => <Scene entry={entry}/>
           :musing(_) => <Musings/>

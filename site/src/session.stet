@@ -17,7 +17,9 @@ const longest_drift = 4s
 live saved = storage.slot("moss", Saved {}, on.outside_change: stop_drifting())
 pub live save: Saved = @saved.value
 pub live invitation: Invitation? = invitation_in(router.url)
-live progress: Progress? = @save.progress
+
+// A link opens the title screen, and any saved life waits behind it.
+live progress: Progress? = if @invitation is none { @save.progress } else { none }
 
 pub live life: Life = replay(@progress?.house else 1, @progress?.answers else [])
 
@@ -49,13 +51,14 @@ pub live year = @drifting_year else @true_year
 pub live is_drifting = @drifting_year is not none
 pub live is_ready = not pause.running
 
+// If another tab has just begun a life, that one is kept, and so is the invitation.
 pub fn begin(house: House) {
-  @saved.change(it => it.begin(house))
-  drop_invitation()
+  has_begun = @saved.change(it => it.begin(house))
+  if has_begun { drop_invitation() }
   pause(first_year)
 }
 
-fn drop_invitation() {
+pub fn drop_invitation() {
   if @invitation is none { return }
 
   // A browser's address may begin with two slashes or have a backslash, and an Href may not. These

@@ -167,13 +167,15 @@ pub fn Saved.set_hunch(edit self, seen: Saved, face: Face, hunch: Hunch?) {
 
 // Another tab may have changed the save since the player last saw it. So beginning and leaving
 // never throw away a life but the one that the player meant to leave.
-pub fn Saved.begin(edit self, house: House) {
+pub fn Saved.begin(edit self, house: House) -> Bool {
+  claim result == (old @progress is none)
   claim @progress == (old @progress else Progress { house })
   claim @lives_begun == old @lives_begun + if old @progress is none { 1 } else { 0 }
 
-  if @progress is not none { return }
+  if @progress is not none { return false }
   @progress = Progress { house }
   @lives_begun += 1
+  true
 }
 
 pub fn Saved.leave(edit self, meant: Saved) {

@@ -14,7 +14,7 @@ test "however tabs take turns, leaving erases just the life that was asked about
     before = copy saved
     match dice.below(4) {
       0 => {
-        saved.begin(House(dice.between(1, 2)))
+        _ = saved.begin(House(dice.between(1, 2)))
         if before.progress is none { lives += 1 } else { expect saved == before }
       }
       1 => if edit saved.progress is some(progress) {
@@ -85,7 +85,7 @@ test "however tabs take turns, a hunch changes only on the screen that it was as
 ) {
   var dice = random.new(seed), saved = Saved {}, screens = 0, tabs = List<(Saved, Int)>()
   for _ in 0..120 {
-    saved.begin(house)
+    _ = saved.begin(house)
     before = copy (saved.progress else panic("a life was just begun"))
     life = replay(house, before.answers)
     faces = life.memory.sightings

@@ -6,6 +6,7 @@
 .begin label { flex: 0 0 7.5rem }
 .begin input { height: 3rem; font-size: 1.15rem }
 .begin button { flex: 1; align-self: end; height: 3rem }
+.begin + button { height: 3rem }
 
 .omen { min-height: 4.5em; font-size: 1.25rem; font-style: italic; line-height: 1.5 }
 .asleep { margin-top: 4rem; color: var(--faded); font-size: 1.25rem; font-style: italic }

@@ -9,7 +9,7 @@ import ../words/telling { true_script }
 import ./controls { MoveButton }
 import ./portrait { Portrait }
 
-pub view Title(invitation: Invitation?) {
+pub view Title(invitation: Invitation?, on.settle: House) {
   var house: House? = if invitation is some(:to(invited)) {
     invited
   } else {
@@ -36,13 +36,16 @@ pub view Title(invitation: Invitation?) {
       }
     </p>
   }
-  <form class="begin" on.submit={if @house is some(house) { session.begin(house) }}>
+  <form class="begin" on.submit={if @house is some(house) { on.settle(house) }}>
     <label>
       "House number"
       <input inputmode="numeric" value={edit @house}/>
     </label>
     <button class="primary" disabled={@house is none}>"Settle on the sill"</button>
   </form>
+  if session.save.progress is some(saved) {
+    <button on.click={session.drop_invitation()}>"Go back to house {saved.house}"</button>
+  }
   <p class="hint">"Each number from 1 to 9999 has its own family, so a friend can try yours."</p>
 }
 

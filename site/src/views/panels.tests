@@ -1,7 +1,8 @@
 // Opening a friend's link.
 import test_tabs { BrowserTab, css, open_tab }
-import ../playing { press, saved_progress, when }
-import ../rules/progress { House }
+import ../playing { press, save_elsewhere, saved_progress, when }
+import ../rules/progress { House, Progress, Step }
+import ../rules/samples { answers_in }
 
 with test_tabs
 
@@ -129,4 +130,88 @@ test "you can settle from an odd address" {
   expect is_invited_to(tab, 42)
   press(tab, "Settle on the sill")
   expect when(tab) == "Spring 1946" and tab.address() == after
+}
+
+// Follows a link in a browser where the moss has woken in house 7, in 1946.
+fn follow_with_a_life(link: Str, step: Step) -> BrowserTab {
+  tab = follow("/")
+  save_elsewhere(tab, 7, if step == :reading { answers_in(7, [1946]) } else { [true] }, step)
+  tab.visit(link)
+  tab.set_frame_rate(1)
+  tab
+}
+
+test "a link opens the title screen over a saved life, and settling asks before it goes" {
+  set_time_limit(120s)
+  (step, lost, house) = each(
+    (Step.watching, "life in", 42),
+    (Step.reading, "memoir of", 42),
+    (Step.watching, "life in", 7),
+  )
+  tab = follow_with_a_life("/?house={house}", step)
+  saved = tab.stored(:local, "moss")
+  expect is_invited_to(tab, house) and tab.count(css(".track .woke")) == 0
+  for key in ["n", "w", "s"] { tab.press(key) }
+  press(tab, "Settle on the sill")
+  expect tab.is_visible("Leave this sill?")
+  expect tab.is_visible(
+    "Your {lost} house 7 will be lost. You'd begin again from 1946, in house {house}."
+  )
+  expect tab.stored(:local, "moss") == saved and saved_progress(tab)?.step == step
+  press(tab, "Leave")
+  expect when(tab) == "Spring 1946" and tab.is_visible("12 wakings left")
+  expect saved_progress(tab) == Progress { house: House(house) } and tab.address() == "/"
+}
+
+test "you can go back to a saved life from any link, or stay in it when you're asked" {
+  set_time_limit(120s)
+  (link, way) = each(
+    ("/?house=42", "button"),
+    ("/?house=42", "Stay"),
+    ("/?house=42", "escape"),
+    ("/?house=0", "button"),
+  )
+  tab = follow_with_a_life(link, :watching)
+  saved = tab.stored(:local, "moss")
+  expect tab.is_visible(no_house) == (link == "/?house=0")
+  tab.click(if way == "button" { "Go back to house 7" } else { "Settle on the sill" })
+  if way == "Stay" { tab.click("Stay") }
+  if way == "escape" { tab.press("escape") }
+  expect tab.is_visible("Awake, and green") and tab.is_visible("11 wakings left")
+  expect tab.stored(:local, "moss") == saved and tab.address() == "/"
+}
+
+test "a link doesn't throw away a life that another tab begins while you're being asked" {
+  set_time_limit(120s)
+  invited = follow_with_a_life("/?house=42", :watching)
+  other = follow("/")
+  invited.click("Settle on the sill")
+  other.click("Start over")
+  press(other, "Leave")
+  other.type("House number", "9")
+  press(other, "Settle on the sill")
+  press(invited, "Leave")
+  expect saved_progress(other)?.house == 9 and when(other) == "Spring 1946"
+  expect is_invited_to(invited, 42) and invited.is_visible("Go back to house 9")
+
+  invited.click("Settle on the sill")
+  press(invited, "Leave")
+  expect saved_progress(other)?.house == 42 and when(invited) == "Spring 1946"
+}
+
+test "of two tabs that were opened by links, the second to settle has to ask" {
+  (first, second) = (follow("/?house=42"), follow("/?house=43"))
+  expect not second.screen().contains("Go back to house")
+  press(first, "Settle on the sill")
+  expect is_invited_to(second, 43) and second.is_visible("Go back to house 42")
+  second.click("Settle on the sill")
+  expect second.is_visible("Leave this sill?") and saved_progress(first)?.house == 42
+}
+
+test "a link can be followed from a saved life when nothing more can be saved" {
+  tab = follow_with_a_life("/?house=42", :watching)
+  tab.set_storage_full(true)
+  tab.click("Settle on the sill")
+  press(tab, "Leave")
+  expect when(tab) == "Spring 1946" and tab.is_visible("12 wakings left")
 }
