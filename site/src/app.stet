@@ -57,7 +57,8 @@ action settle(house: House) {
   asked_about = copy session.save
   if asked_about.progress is some(saved) {
     lost = if saved.step == :reading { "memoir of" } else { "life in" }
-    detail = "Your {lost} house {saved.house} will be lost. You'd begin again from 1946, in house {house}."
+    detail =
+      "Your {lost} house {saved.house} will be lost. You'd begin again from 1946, in house {house}."
     if not await agrees_to_leave(detail) {
       session.drop_invitation()
       return
@@ -134,7 +135,11 @@ view Game() {
         <Asleep/>
       } else {
         match session.screen {
-          :title => <Title key={session.invitation} invitation={session.invitation} on.settle={settle(value)}/>
+          :title => <Title
+            key={session.invitation}
+            invitation={session.invitation}
+            on.settle={settle(value)}
+          />
           :omen(entry) => <Omen entry={entry}/>
           :scene(entry) => <Scene entry={entry}/>
           :musing(_) => <Musings/>
