@@ -21,6 +21,9 @@ commands need Node 22.15 or later, and the tests need Chromium.
     stet release        # writes the site to site/dist
     slow/every_house.sh # audits every chronicle that the game can tell, in about five minutes
 
+The release has to be served at the top of its site. For a folder, give app.stet a `site.Config` with
+`base: "./"`, and the links follow.
+
 ## The rules, and how they're kept
 
 "Proved" means for every house and every run of answers, for calls that return. The proofs cover
@@ -39,9 +42,9 @@ the life after each answer, and it's proved that this gives the life that it had
 waking or sleep. That a reload or a second tab can't take an answer back is only tested, and needs the
 answer to have been saved.
 
-**A saved life, finished or not, is erased only after you've agreed to leave that life.** "Start over" and
-"Find another sill" both ask "Leave this sill?", and it's proved that no part of the page leaves without a
-yes to that question. The compiler checks that only beginning, making a move, having a hunch, leaving and
+**A saved life, finished or not, is erased only after you've agreed to leave that life.** "Start over",
+"Find another sill" and settling by a link all ask "Leave this sill?", and it's proved that no part of the page
+leaves without a yes to that question. The compiler checks that only beginning, making a move, having a hunch, leaving and
 the sound button write to storage. It's proved that neither beginning nor a hunch replaces a saved life,
 and that leaving erases only the one that it's given, and not one that was begun since, even in the same
 house. That the page saves just what those rules say, and gives leaving the life that you were asked
@@ -155,9 +158,14 @@ with `?house=42` as its only query, and no fragment.
   to the saved life too. Going back takes `house` out of the address, as settling does.
 - If another tab begins a life while you're being asked, "Leave" keeps that life, and the invitation.
 
-**Settling by a house's link gives the same life as typing its number.**
+**Settling by a house's link gives the same life as typing its number.** It's proved that a house's link reads
+back as an invitation to that house, and that a value names a house just when it's one to four digits that
+aren't all 0. A link only fills in the field, and the same button then begins the life. That's only tested, and
+so are finding `house` among other parts of a query, and taking it out of the address.
 
-**A link tells nothing but the house number.**
+**A link tells nothing but the house number.** It's proved that a link is the site, the address's path,
+`?house=` and the number, and no more. That the page shows and copies just that text is only tested, and a
+browser's refusal to copy is tested with a stand-in.
 
 ## What the brief left open
 
@@ -201,7 +209,7 @@ All of it is in site/src.
 
 - rules/ has the game, with no vars or views. Start at life.stet. memory.stet is the moss's mind,
   family.stet is the truth, and fate.stet decides each year. hunches.stet has the player's guesses, and
-  score.stet judges them.
+  score.stet judges them. link.stet writes and reads a house's link.
 - words/ has the scripts, the moss's thoughts and the memoir.
 - paint/ draws on the canvas.
 - session.stet has the page's state, and app.stet and views/ have its markup.
