@@ -26,11 +26,15 @@ The release has to be served at the top of its site. For a folder, give app.stet
 
 ## The rules, and how they're kept
 
-"Proved" means for every house and every run of answers, for calls that return. The proofs cover
-site/src/rules, from a house number and its answers to the screen that's due. That the page saves those
-answers and draws that screen is only tested. So is that the family's generator always finishes, without
-a panic. The indexes and sums that aren't proved safe are checked at run time. The one proof about the page
-itself, that it asks before leaving, relies on Stet's experimental model of a page.
+An *answer* is your choice at one splash, to wake or to sleep on. "Proved" means for every house and every
+run of answers. All the rules below share these gaps:
+
+- The proofs cover site/src/rules, which works out the life and the screen from a house number and its answers.
+  That the page gives those rules the right things, and saves and draws what they say, is only tested.
+- It's only tested that the game never hangs or panics. The indexes and sums that aren't proved safe are checked
+  at run time.
+- A reload can undo whatever wasn't saved. The game warns if a save fails, but not if the browser is killed and
+  loses the last minute's saves, or if a save is too damaged to read.
 
 **You wake at most twelve times.** That's proved, and so is that you can go on waking until the
 twelve or the years are used up. It's also proved that until the twelfth waking, every splash is offered
@@ -38,70 +42,74 @@ and takes exactly one answer, and that nothing else is offered. Which years have
 
 **Time only moves forward.** It's proved that neither waking nor sleeping changes a year that has been
 lived, that each waking is later than the last, and that no move takes back an answer. The page replays
-the life after each answer, and it's proved that this gives the life that it had, carried on by that one
-waking or sleep. That a reload or a second tab can't take an answer back is only tested, and needs the
-answer to have been saved.
+the life from 1946 after each answer, and it's proved that this only adds to the life so far. That a reload or
+a second tab can't take an answer back, or answer the same splash again, is only tested.
 
 **A saved life, finished or not, is erased only after you've agreed to leave that life.** "Start over",
 "Find another sill" and settling by a link all ask "Leave this sill?", and it's proved that no part of the page
-leaves without a yes to that question. The compiler checks that only beginning, making a move, having a hunch, leaving and
-the sound button write to storage. It's proved that neither beginning nor a hunch replaces a saved life,
-and that leaving erases only the one that it's given, and not one that was begun since, even in the same
-house. That the page saves just what those rules say, and gives leaving the life that you were asked
-about, is only tested. A life that another tab has only played further is still that life.
+leaves without a yes to that question. That's the one proof about the page itself, and it relies on Stet's
+experimental model of a page. The compiler checks that only beginning, making a move, having a hunch, leaving and
+the sound button write to storage. It's proved that neither beginning nor a hunch replaces a saved life, and that
+leaving one life never erases another that was begun since, even in the same house. That the life being left is
+the one that you were asked about is only tested. A life that another tab has only played further is still that life.
 
 **The moss identifies people solely by resemblance.** Its memory is given looks, and never a name or an
 id. These are proved:
 
-- A waking adds just the faces that were on show, and no face is ever forgotten. Sleep changes nothing.
+- A waking adds just the faces that were on show, and no face is ever forgotten. Sleep changes no memory.
 - A face is taken for someone only if it resembles a face that's already filed under them, and is taken
-  for a stranger only if everyone whom it resembles is already in the room.
+  for a stranger only if everyone whom it resembles has been matched to another face in the room.
 - The closest match wins, unless it went to another face in the room that's at least as close. Closeness
   counts both the first impression of someone and the best likeness since.
 - A baby resembles all babies and nobody else. Anyone older resembles themselves at any age from
-  childhood on, and never the other sex or someone who differs in two visible features.
+  childhood on. They never resemble the other sex, or someone who differs in two of these: hair color, curl,
+  eyes, nose and freckles. Gray hair hides its color. Skin tone isn't one of the five, so a face can be taken
+  for another that differs in skin and one thing more.
 
 How a tie is settled, and the names that the moss makes up, are only tested. So is that its thoughts set
 each face beside one that it resembles, and say nothing false about what's on show.
 
-**It keeps a mistake until evidence corrects it.** Evidence is two people side by side: the one whom an
-old face was taken for, and another who resembles it and looks more like it. These are proved:
+**It keeps a mistake until evidence corrects it.** Evidence is two people side by side in a later scene: one
+whom the moss calls by an old face's name, and a rival who resembles that old face and is a closer match. These
+are proved:
 
 - No guess changes without evidence, and each change is noted once.
 - A right guess is never given up, where right means that the face has the features of the one that its
   name was first given to. A wrong guess may be changed for another wrong one.
-- Evidence does bring a correction, to the closest rival, with two exceptions. The face that a name was
-  first given to always keeps it, and so does any that shows no difference from it but age. And no face
-  takes a name that someone else keeps in the same old scene, since the moss never believes that one
-  person was in the room twice.
-- Two faces in one old scene are never left waiting for each other's names.
+- Evidence does bring a correction, to the closest rival, with two exceptions. One is the face that a name was
+  first given to, and any that shows no difference from it but age. The other is a name that someone else keeps
+  in the same old scene, since the moss never believes that one person was in the room twice.
+- A waking never leaves two faces of one old scene with each other's names, if it gives evidence for both and
+  neither falls under the first exception.
 
 **The family's life continues consistently through every sleep.** It's proved that the chronicle has one
 entry for each year lived, in order, and that nobody is in the room before their birth or after their
-death. That holds because the generator's proposal for each year is checked as the game runs, and passed
-over if it would break this. It's also proved that the year of a waking differs from the same year slept
-through only in the answer of someone who was torn, that nobody is swayed while the moss sleeps, and that
-until someone is swayed the family is exactly the one that would have lived there unwatched.
+death. That holds because each year's event is checked as the game runs, and passed over if it would break
+this. It's also proved that waking changes nothing in its year but the decision of someone who was torn, that
+nobody is swayed while the moss sleeps, and that until someone is swayed the family is exactly the one that
+would have lived there unwatched.
 
 These are only tested: that those who have left stay away, that ages make sense, and that decisions have
 their consequences, as when a posted letter brings a homecoming in the first year that's free. `stet test`
-tries them in a few hundred houses, and slow/every_house.sh in all 9999, under every set of nudges. That
-the years after a nudge depend only on the nudges, and not on which other scenes were watched, is only
-tested, against a plain model.
+tries them in a few hundred houses, and slow/every_house.sh in all 9999, whoever is swayed. That later
+years depend only on who was swayed, and not on which other scenes were watched, is only tested, against a
+plain model.
 
-That no proposal is in fact passed over is tested in 500 houses. So is that the scenes' words agree with
+That no event is in fact passed over is tested in 500 houses. So is that the scenes' words agree with
 the chronicle, for a list of phrases that speak of the past or of someone's age.
 
-**The ending tells the truth.** That's only tested, in several hundred houses with drawn answers. Who was
-mistaken for whom is checked against a witness who takes notes through the game and knows people by their
-faces. What the moss changed is checked by playing each answer the other way, and who would never have
-been born by playing the house again asleep. The page's own ending is read back in house 7, and its
-namesakes in six more.
+**The ending tells the truth.** That's only tested, in several hundred houses with drawn answers, and an age at
+death can be a year too high (REVIEWS.md). Who was mistaken for whom is checked against a witness, a test
+that takes notes through the game and knows people by their faces. What the moss changed is checked by playing
+each answer the other way, and who would never have been born by playing the house again asleep. The page's
+own ending is read back in house 7, and its namesakes in six more.
 
 **All that the ending says of the house slept through is what you find when you sleep through it.** It's
-proved that the family that yours is compared with is exactly that of any player who never wakes. Finding the
-namesakes in that family, and their years and parents, is only tested, in several hundred houses. "Had it
-slept", beside a decision, speaks of sleeping through that one splash, after the same earlier answers.
+proved that the family that yours is compared with is exactly that of any player who never wakes. What the
+ending says of that family, such as its namesakes and their parents, is only tested. "Had it slept", beside a
+decision, speaks of sleeping through that one splash, after the same earlier answers. "It would have gone the
+same way without the moss" is also true only of that one splash, and can be false of the house slept through
+(REVIEWS.md).
 
 The other words, the pictures and the controls are only tested. The tests check just a few points of the
 pictures, and nothing checks what the sound is like.
@@ -119,29 +127,28 @@ same person as any face from an earlier waking, or go along with the moss again.
 - You've placed a face if your hunch is right, or if you have none and the moss placed it.
 - The ending of a life with a hunch gives the score, and a line for each face met twice and each hunch. The
   ending of any other life has none of these.
-- "Who was this?" highlights your present answer. It also closes, changing nothing, at a click outside it,
+- "Who was this?" highlights your present choice. It also closes, changing nothing, at a click outside it,
   or when another tab goes on.
 
-It's proved that a hunch is taken just when its face is in the latest waking's "Who were they?", and its
-answer is on offer and not chosen for another face there. The order of the old faces, their names and the
-marks are only tested.
+It's proved that a hunch is taken just when its face is in the "Who were they?" on show, and your choice
+is one of those above and isn't an old face that's already taken. The order of the old faces, their names and
+the marks are only tested.
 
 It's proved that the score counts faces as above, that a player who's never wrong doesn't lose, and that
-one who's never right doesn't win. Finding whose each face really was, and the ending's lines, are only
-tested, against the witness in several hundred houses.
+one who's never right doesn't win. Finding who each face really was and whom the moss took it for, and the
+ending's lines, are only tested, against the witness in several hundred houses.
 
 **A hunch changes nothing of the family, or of the moss's guesses and memoir.** Those are replayed from the
-house and the answers, and it's proved that a hunch changes neither. That the page shows the same memoir
-with hunches as without is only tested.
+house number and the answers, and it's proved that a hunch changes neither of those two. That the page shows
+the same memoir with hunches as without is only tested.
 
 **Once you've gone on from a waking, its hunches are fixed for the rest of that life.** It's proved that no
-later move or hunch changes them, and that an answer meant for another screen or another life does nothing.
-That the page says which screen you were asked on is only tested. As with any answer, a reload can undo
-going on if that couldn't be saved.
+later move or hunch changes them, and that a hunch meant for another screen or another life, as from a
+second tab, does nothing.
 
 **Until the memoir is open, the page treats a right hunch and a wrong one alike.** The compiler checks that
 only the ending calls `verdict.guesses`, which says who each face was, and which the score goes by. That
-the other screens read alike is only tested, in one life.
+the other screens give nothing away by other means is only tested, in one life.
 
 ## Sending a house
 
@@ -160,8 +167,8 @@ with `?house=42` as its only query, and no fragment.
 
 **Settling by a house's link gives the same life as typing its number.** It's proved that a house's link reads
 back as an invitation to that house, and that a value names a house just when it's one to four digits that
-aren't all 0. A link only fills in the field, and the same button then begins the life. That's only tested, and
-so are finding `house` among other parts of a query, and taking it out of the address.
+aren't all 0. The rest is only tested: that settling then gives the same life as typing, that `house` is found
+among other parts of a query, and that it's taken out of the address.
 
 **A link tells nothing but the house number.** It's proved that a link is the site, the address's path,
 `?house=` and the number, and no more. That the page shows and copies just that text is only tested, and a
@@ -170,7 +177,7 @@ browser's refusal to copy is tested with a stand-in.
 ## What the brief left open
 
 - The house passes from mother to eldest daughter, so there's always a daughter to mistake.
-- About six in ten decisions can be swayed. The rest would have gone the same way, as the chronicle says.
+- About six in ten decisions can be swayed. The rest go the same way whether or not the moss wakes for them.
 - The player hears real names in a scene, and the moss doesn't. Age is no evidence to it either, since it
   comes back green itself. A photograph at a funeral counts as a face, but those on the wall don't.
 - A name always belongs to the first face that it was given to.
