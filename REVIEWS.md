@@ -1,5 +1,55 @@
 # Reviews
 
+## 2027-01-09, of 4e46ad5
+
+This review looked where the one below didn't: at the pictures, at releasing, and at what a browser can take away.
+Two small bugs were found, and neither loses a save. The code hasn't changed, so the two below are still open.
+
+### Bugs, worst first
+
+**1. README.md's way to serve the game from a folder makes `stet release` fail.**
+
+- *Input.* In a clean checkout, do as README.md says: add `import site` and
+  `const config = site.Config { base: "./" }` to app.stet. Run `stet release`.
+- *What it did.* "release: FAILED at site/src/views/panels.tests:123: 2 failed, 194 passed.", and "Nothing was
+  written to site/dist". The other failure is at sending.tests:48. Both say "The page's script didn't load."
+  Without that change the release passes, but in a folder it shows only "This page did not load fully."
+- *The right answer.* A site in site/dist that works in a folder. README.md promises it, and the ticket wants the
+  link to be the game's address "wherever it's served". The site that the failed release leaves in site/tmp does
+  work under /games/moss/, invitation and link included.
+
+**2. When the browser resets its graphics, every portrait goes blank, and the old ones stay so until a reload.**
+
+- *Input.* Use Chromium with an accelerated canvas (`--enable-gpu --ignore-gpu-blocklist --use-gl=angle
+  --use-angle=swiftshader --enable-unsafe-swiftshader --enable-gpu-rasterization`). In house 42, wake in 1946, and
+  go on to the next splash. Restart the GPU process, as a driver's reset would. I forced that, with DevTools'
+  `Browser.crashGpuProcess`, and can't say how often it happens to players. Then wake in 1947.
+- *What it did.* The big picture came back by itself. In "Everyone I know", Wren 1946 and Soot 1946 were empty
+  boxes, and still were after the next waking. Portraits that are open in "Who were they?" go too, and in a
+  memoir all 23 pictures did. Nothing tells the player that a reload brings them back.
+- *The right answer.* The faces come back with the picture. Comparing them is how the game is played.
+
+### For the owner to decide
+
+- **Two different people can have exactly the same portrait.** In house 65, wake only in 2003 and 2008. Hilda's
+  photograph and her daughter Ruth are the same, pixel for pixel, since both are gray and they differ only in hair
+  color. That happens in 253 of 9999 games, one in each house with `drawn_answers(house)`. README.md says that gray
+  hair hides its color, but newcomers.stet says that nobody has a double, so that a close look can always beat the moss.
+- **W, S and N go by the letter,** so S did nothing on a Russian layout. The buttons still work.
+
+### What else was tried, and held
+
+- **The built page against the rules:** in 200 houses, the memoir and the chronicle in Chromium were word for word
+  what `stet eval` gives.
+- **Replacing a life under an open page:** 120 times, with another house, screen or hunches, some with "Who was this?"
+  open. The words, portraits, keepsakes, name tags and marks were always those of a fresh load.
+- **Storage that's blocked outright:** the game warns and goes on, and hunches, muting and leaving all work.
+- **A real clipboard:** with permission denied, the page says that it wouldn't copy. It copies once that's granted,
+  and over plain HTTP too.
+- **Screens and keys:** a phone on its side, five name tags at 360 pixels, forced colors, a hunch by keyboard alone,
+  and a tab that was frozen. With the processor slowed six times, a full memoir opens in under a second.
+- **The words:** I read every script against the rules that cast it, and two whole games, and found nothing new.
+
 ## 2027-01-09, of 6eb2a82
 
 Two bugs were found, both in what the ending says. Each was seen by playing the built site in Chromium. The
