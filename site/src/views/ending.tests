@@ -52,6 +52,26 @@ test "the page shows the mistakes that were caught, and who is owed to the moss"
   expect tab.texts(css(".closing .memoir p"))[0].starts_with("I knew 6 people. Wren I knew")
 }
 
+const saw_the_doctor = "Harold saw the doctor about a cough. It was caught just in time."
+
+test "a decision that the moss didn't sway is said to go the same way only for its one splash" {
+  (house, wakings, decision) = each(
+    (138, [1972, 1976], saw_the_doctor),
+    (30, [1971, 1974], "Helen won a place at medical school, and took it."),
+  )
+  tab = memoir_of(house, wakings)
+  expect tab.has_text(
+    css(".record", showing: decision),
+    "It would have gone the same way had the moss slept through this one splash.",
+  )
+  expect not tab.screen().contains("without the moss")
+}
+
+test "Harold does see the doctor if the moss sleeps through that splash, and no line is under it" {
+  tab = memoir_of(138, [1972])
+  expect tab.texts(css(".record", showing: saw_the_doctor)) == ["1976 {saw_the_doctor}"]
+}
+
 // The line about who would never have been born, and whatever follows it.
 fn legacy_shown(tab: BrowserTab) -> List<Text> { tab.texts(css(".closing .chronicle p"))[1..] }
 
