@@ -295,6 +295,32 @@ test "it's right in 100 houses, which between them have every kind of remark" {
   expect remarks == Set.of(["The moss", "A glimps", "It would", "It had b"])
 }
 
+// The owner has settled that "Had it slept" is among these.
+const words_for_one_splash: List<Text> = ["Had it slept", "A glimpse of green", "this one splash"]
+
+// A player takes a remark at its word. Unless it speaks of one splash, they try it by never waking.
+test "whatever a remark says would have happened is found by playing as its words say" {
+  for house in 1..=200 {
+    answers = drawn_answers(house)
+    (life, asleep) = (replay(house, answers), replay(house, [false; 80]))
+    for record in passages(life).flat_map(passage => passage.records) {
+      remark = record.influence else continue
+
+      // After the twelfth waking there's no other answer to try.
+      is_too_late = record.year > (life.wakings.get(11) else 2025)
+      if is_too_late or remark.starts_with("It had begun") { continue }
+      is_the_same = if words_for_one_splash.any(words => remark.contains(words)) {
+        told_otherwise(life, answers, record.year) == record.text
+      } else {
+        asleep.family.entry(record.year).event != :quiet
+          and told(asleep, record.year) == record.text
+      }
+
+      expect is_the_same == remark.contains("the same way")
+    }
+  }
+}
+
 // Sleeps through the house, and listens at each birth for a name from the ending's line. Returns
 // each kind of case that came up.
 fn audit_namesakes(life: Life) -> List<Text> {
