@@ -107,9 +107,8 @@ own ending is read back in house 7, and its namesakes in six more.
 **All that the ending says of the house slept through is what you find when you sleep through it.** It's
 proved that the family that yours is compared with is exactly that of any player who never wakes. What the
 ending says of that family, such as its namesakes and their parents, is only tested. "Had it slept", beside a
-decision, speaks of sleeping through that one splash, after the same earlier answers. "It would have gone the
-same way without the moss" is also true only of that one splash, and can be false of the house slept through
-(REVIEWS.md).
+decision, speaks of sleeping through that one splash, after the same earlier answers. So does "It would have gone
+the same way had the moss slept through this one splash."
 
 The other words, the pictures and the controls are only tested. The tests check just a few points of the
 pictures, and nothing checks what the sound is like.

@@ -101,7 +101,7 @@ fn influence(life: Life, entry: Entry) -> Text? {
   mind = try entry.mind()
   if mind == :torn { return "A glimpse of green would have changed this." }
   if life.wakings.has(entry.year) {
-    "It would have gone the same way without the moss."
+    "It would have gone the same way had the moss slept through this one splash."
   } else {
     none
   }

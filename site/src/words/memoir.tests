@@ -41,7 +41,7 @@ test "the chronicle says which decisions were the moss's doing" {
   expect influences == [
     "The moss did that. Had it slept: “Edith bought a pear sapling, took it for dead, and threw it out.”",
     "A glimpse of green would have changed this.",
-    "It would have gone the same way without the moss.",
+    "It would have gone the same way had the moss slept through this one splash.",
     none,
   ]
 }

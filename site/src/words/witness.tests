@@ -258,7 +258,7 @@ fn audit_influence(house: Int, answers: [Bool]) -> List<Text> {
     } else if is_missed {
       "A glimpse of green would have changed this."
     } else if did_wake and entry.event is :crossroads(_) {
-      "It would have gone the same way without the moss."
+      "It would have gone the same way had the moss slept through this one splash."
     } else {
       cough.map(it => "It had begun with that cough, in {it.year}.")
     }
