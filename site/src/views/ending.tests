@@ -72,6 +72,13 @@ test "Harold does see the doctor if the moss sleeps through that splash, and no 
   expect tab.texts(css(".record", showing: saw_the_doctor)) == ["1976 {saw_the_doctor}"]
 }
 
+test "someone who dies before that year's birthday is a year younger" {
+  tab = memoir_of(7, [1956, 2020])
+  expect tab.texts(css(".record p", showing: "aged"))
+    == ["Harold died, aged 85.", "Edith died, aged 84.", "Martin died, aged 63."]
+  expect tab.has_text(css(".household li", showing: "Martin"), "1956–2020")
+}
+
 // The line about who would never have been born, and whatever follows it.
 fn legacy_shown(tab: BrowserTab) -> List<Text> { tab.texts(css(".closing .chronicle p"))[1..] }
 

@@ -92,3 +92,15 @@ test "a cough that's ignored is remembered at the death, and one that's seen to 
   expect ignored[2].text == "Martin died, aged 64."
   expect not house_seven([2017]).family.has_died(4)
 }
+
+test "an age at death goes by the seasons, even of a birth that had no splash" {
+  (house, wakings, year, line) = each(
+    (9, [1951, 2023][..], 2023, "Carol died, aged 71."),
+    (9, [1951, 2023][..], 2022, "Graham died, aged 74."),
+    (3, List<Int>()[..], 2012, "Frances died, aged 58."),
+    (63, [1951, 2024][..], 2024, "Word came that Tony had died, aged 72."),
+    (25, List<Int>()[..], 2024, "Roy died, aged 74."),
+  )
+  records = passages(played_in(house, wakings)).flat_map(passage => passage.records)
+  expect records.first_where(it => it.year == year)?.text == line
+}
