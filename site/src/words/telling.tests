@@ -1,6 +1,8 @@
 import ../rules/life { Life, replay }
+import ../rules/person { Id }
 import ../rules/progress { House }
 import ../rules/samples { drawn_answers }
+import ./script { Season }
 
 test "every event has a script whose speakers are in the room, and old enough to talk" (
   house: u16,
@@ -122,4 +124,52 @@ test "what's said in a scene agrees with the life so far" (house: House, seed: u
 
 test "it agrees in 500 houses" {
   for house in 1..=500 { audit_scripts(house, drawn_answers(house)) }
+}
+
+// Goes through the seasons one at a time, and counts someone's birthdays up to this scene.
+fn birthdays_had(family: Family, id: Id, scene: Entry) -> Int {
+  birth = family.chronicle.first_where(it => it.event == :birth and it.cast[1] == id)
+  birthday = birth.map(it => true_script(family, it).season) else Season.spring
+  now = (scene.year, true_script(family, scene).season)
+  var count = 0
+  for year in family.people[id].born..=scene.year {
+    for season in [Season.spring, Season.summer, Season.autumn, Season.winter] {
+      if season == birthday and year > family.people[id].born { count += 1 }
+      if (year, season) == now { return count }
+    }
+  }
+
+  panic("nobody is in a scene before their birth")
+}
+
+// Every number in a line of the chronicle is the age of whoever it's about. Returns each kind of
+// case that came up.
+fn audit_ages(house: Int, answers: [Bool]) -> List<Text> {
+  family = replay(house, answers).family
+  var kinds = List<Text>()
+  for entry in family.chronicle.filter(entry => entry.event != :quiet) {
+    id = if entry.event is :death(late) { late } else { entry.cast[0] }
+    line = true_script(family, entry).chronicle
+    for word in line.replace(",", "").replace(".", "").split(' ') {
+      age = word.to_int() else continue
+      expect age == birthdays_had(family, id, entry)
+      kind = ["Word came", "died", "turned"].first_where(it => line.contains(it)) else "other"
+      kinds.push(if age < entry.year - family.people[id].born { "{kind} early" } else { kind })
+    }
+  }
+
+  kinds
+}
+
+test "an age that's told is the number of birthdays so far" (house: House, seed: u32) {
+  _ = audit_ages(house, drawn_answers(seed))
+}
+
+test "it's so in 500 houses, which between them have deaths on both sides of a birthday" {
+  var kinds = Set<Text>()
+  for house in 1..=500 {
+    for kind in audit_ages(house, drawn_answers(house)) { kinds.add(kind) }
+  }
+
+  expect kinds == Set.of(["turned", "died", "died early", "Word came", "Word came early"])
 }
