@@ -98,11 +98,11 @@ plain model.
 That no event is in fact passed over is tested in 500 houses. So is that the scenes' words agree with
 the chronicle, for a list of phrases that speak of the past or of someone's age.
 
-**The ending tells the truth.** That's only tested, in several hundred houses with drawn answers, and an age at
-death can be a year too high (REVIEWS.md). Who was mistaken for whom is checked against a witness, a test
-that takes notes through the game and knows people by their faces. What the moss changed is checked by playing
-each answer the other way, and who would never have been born by playing the house again asleep. The page's
-own ending is read back in house 7, and its namesakes in six more.
+**The ending tells the truth.** That's only tested, in several hundred houses with drawn answers. Who was
+mistaken for whom is checked against a witness, a test that takes notes through the game and knows people by their
+faces. What the moss changed is checked by playing each answer the other way, who would never have been born by
+playing the house again asleep, and each age by counting birthdays. The page's own ending is read back in house 7,
+and its namesakes in six more.
 
 **All that the ending says of the house slept through is what you find when you sleep through it.** It's
 proved that the family that yours is compared with is exactly that of any player who never wakes. What the
@@ -182,6 +182,9 @@ browser's refusal to copy is tested with a stand-in.
 - A name always belongs to the first face that it was given to.
 - A year holds one event, so a death or a homecoming may wait its turn, and the years can run out first.
   A parent who has posted the letter lives until their child comes home.
+- A year runs spring, summer, autumn, winter, and an age that's told goes by the seasons. A birth or a death falls
+  in the season of its scene, even one with no splash. The founders, and those who married in, have their birthdays
+  in spring. Someone who dies in the season of their birthday has had it.
 - A child "would never have been born" unless the unwatched house has one with the same year of birth,
   face and forebears. So another father makes another child, even with the same name, and another name
   doesn't.

@@ -89,7 +89,7 @@ test "a cough that's ignored is remembered at the death, and one that's seen to 
     .flat_map(passage => passage.records)
     .filter(it => it.text.contains("died"))
   expect ignored.map(it => it.influence) == [none, none, "It had begun with that cough, in 2017."]
-  expect ignored[2].text == "Martin died, aged 64."
+  expect ignored[2].text == "Martin died, aged 63."
   expect not house_seven([2017]).family.has_died(4)
 }
 

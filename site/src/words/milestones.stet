@@ -1,7 +1,7 @@
 // The scripts for arrivals, weddings, births, deaths and departures. Where a family has several of
 // one kind, `nth` counts those that came before, so that they don't all sound alike.
 import ../rules/event { Absence }
-import ./script { Role, Script, deed, say }
+import ./script { Role, Script, Season, deed, say }
 
 pub fn arrival(wife: Role, husband: Role) -> Script {
   Script {
@@ -115,12 +115,13 @@ pub fn birth(mother: Role, baby: Role, nth: Int) -> Script {
   }
 }
 
-pub fn death(mourner: Role, late: Role, nth: Int) -> Script {
-  chronicle = "{late.name} died, aged {late.age}."
-  match nth % 3 {
-    0 => Script {
+pub fn death(mourner: Role, late: Role, birthday: Season, nth: Int) -> Script {
+  season = [Season.autumn, Season.winter, Season.spring][nth % 3]
+  chronicle = "{late.name} died, aged {late.age_by(season, birthday)}."
+  match season {
+    :autumn => Script {
       splash: :tears,
-      season: :autumn,
+      season,
       prop: :candle,
       mood: :sad,
       chronicle,
@@ -132,9 +133,9 @@ pub fn death(mourner: Role, late: Role, nth: Int) -> Script {
       ],
       memoir: "{late.name} had been pressed flat and put behind glass. {mourner.name} tried salt water. I wanted to say that it can take years, and one must be patient.",
     }
-    1 => Script {
+    :winter => Script {
       splash: :tea,
-      season: :winter,
+      season,
       prop: :flowers,
       mood: :sad,
       chronicle,
@@ -148,7 +149,7 @@ pub fn death(mourner: Role, late: Role, nth: Int) -> Script {
     }
     else => Script {
       splash: :tears,
-      season: :spring,
+      season,
       is_night: true,
       prop: :candle,
       mood: :sad,
@@ -164,10 +165,11 @@ pub fn death(mourner: Role, late: Role, nth: Int) -> Script {
   }
 }
 
-pub fn distant_death(mourner: Role, late: Role) -> Script {
+pub fn distant_death(mourner: Role, late: Role, birthday: Season) -> Script {
+  season = Season.summer
   Script {
     splash: :tears,
-    season: :summer,
+    season,
     prop: :letter,
     mood: :sad,
     omen: "The telephone rang, and nobody has moved since. A drawer is being searched for something flat.",
@@ -177,7 +179,7 @@ pub fn distant_death(mourner: Role, late: Role) -> Script {
       say(0, "There. You're home now, at any rate."),
     ],
     memoir: "{late.name} had arrived, pressed flat, as flowers do in the post. {mourner.name} watered the table.",
-    chronicle: "Word came that {late.name} had died, aged {late.age}.",
+    chronicle: "Word came that {late.name} had died, aged {late.age_by(season, birthday)}.",
   }
 }
 

@@ -3,6 +3,8 @@
 import ../rules/face { Sex }
 
 pub type Splash = rain | tea | tears | suds | wine | milk | snow
+
+// These are in the order that a year runs.
 pub type Season = spring | summer | autumn | winter
 pub type Mood = calm | glad | sad | worried | cross
 
@@ -43,8 +45,12 @@ pub fn say(speaker: Int, text: Str) -> Line { Line { speaker, text } }
 pub fn deed(text: Str) -> Line { Line { speaker: none, text } }
 
 // A part in a script. The memoir fills it with the moss's name for someone, and the chronicle with
-// their real one.
+// their real one. The age is the one that they turn this year.
 pub data Role { name: Text, sex: Sex, age: Int }
+
+pub fn Role.age_by(self, season: Season, birthday: Season) -> Int {
+  if Int(season) < Int(birthday) { @age - 1 } else { @age }
+}
 
 pub fn Role.they(self) -> Str {
   if @sex == :female { "she" } else { "he" }

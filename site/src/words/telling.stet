@@ -6,7 +6,7 @@ import ../rules/person { Person }
 import ./dilemmas
 import ./milestones
 import ./pastimes
-import ./script { Role, Script }
+import ./script { Role, Script, Season }
 
 // The script with everyone's real name in it.
 pub fn true_script(family: Family, entry: Entry) -> Script {
@@ -32,21 +32,26 @@ pub fn script_naming(family: Family, entry: Entry, names: [Text]) -> Script {
     :wedding => milestones.wedding(one, other, nth)
     :birth => milestones.birth(one, other, nth)
     :death(id) if family.last_address(id) != :home =>
-      milestones.distant_death(one, roles[roles.size - 1])
-    :death(_) => milestones.death(one, roles[roles.size - 1], nth)
+      milestones.distant_death(one, roles[roles.size - 1], birthday_of(family, people[id]))
+    :death(id) => milestones.death(one, roles[roles.size - 1], birthday_of(family, people[id]), nth)
     :parting => milestones.parting(one, other)
     :quarrel => milestones.quarrel(one, other)
     :homecoming => milestones.homecoming(one, other)
     :visit(absence) => milestones.visit(one, other, absence)
     :last_day(is_sold) => milestones.last_day(one, is_sold)
     :crossroads(decision) => dilemmas.crossroads(decision, one, other, nth)
-    :everyday(:birthday) if people[entry.cast[0]].mother is not none => Script {
+    :everyday(:birthday) => Script {
       ..pastimes.pastime(:birthday, one, other),
-      // Someone who was born in the house has her birthday in the season of that scene.
-      season: true_script(family, family.entry(people[entry.cast[0]].born)).season,
+      season: birthday_of(family, people[entry.cast[0]]),
     }
     :everyday(kind) => pastimes.pastime(kind, one, other)
   }
+}
+
+// Someone who was born in the house has their birthday in the season of that scene.
+fn birthday_of(family: Family, person: Person) -> Season {
+  if person.mother is none { return :spring }
+  true_script(family, family.entry(person.born)).season
 }
 
 // What the chronicle would have said, if this is a decision that the moss swayed.
