@@ -1,5 +1,5 @@
-import test_tabs { BrowserTab, css, open_tab, wait }
-import ./playing { press, settle_in, when }
+import test_tabs { BrowserTab, TabStorageArea, css, open_tab, wait }
+import ./playing { choose, press, settle_in, when }
 import ./rules/progress { Step }
 
 with test_tabs
@@ -14,6 +14,45 @@ test "reloading comes back to the same moment, and gives back no waking" {
   tab.click("Sleep on")
   tab.reload()
   expect when(tab) == "Spring 1949" and tab.is_visible("11 wakings left")
+}
+
+// A killed browser may lose what's in any area but :unsent. test/killed_browser.mjs really kills
+// one.
+fn expect_it_outlasts_a_crash(tab: BrowserTab) {
+  parts = css("header, #panel, .acquaintances")
+  shown = tab.texts(parts)
+  for area in [TabStorageArea.local, :session, :device, :tab] {
+    for key in tab.stored_keys(area) { tab.store(area, key, none, is_heard: false) }
+  }
+
+  tab.reload()
+  tab.set_frame_rate(1)
+  wait(5s)
+  expect tab.texts(parts) == shown
+}
+
+test "a crash takes back no step of any kind, from settling to leaving" {
+  set_time_limit(180s)
+  tab = settle_in()
+  expect_it_outlasts_a_crash(tab)
+  for label in [
+    "Wake", "Who were they?", "Curl up and sleep", "Sleep on", "Wake", "Who were they?",
+  ] {
+    press(tab, label)
+    expect_it_outlasts_a_crash(tab)
+  }
+
+  for hunch in ["Someone new", "Conker 1946", "Go along with the moss"] {
+    choose(tab, "Wren", hunch)
+    expect_it_outlasts_a_crash(tab)
+  }
+
+  playing.restore(tab, [true; 12], :feeling)
+  press(tab, "Read the memoir")
+  expect_it_outlasts_a_crash(tab)
+  tab.click("Find another sill")
+  press(tab, "Leave")
+  expect_it_outlasts_a_crash(tab)
 }
 
 test "two tabs share one life, and can't both answer a splash" {
