@@ -15,8 +15,14 @@ pub data Progress {
   hunches: Hunches = Map(),
 }
 
-// The count tells a life from an earlier one in the same house, with the same answers.
-pub data Saved { progress: Progress? = none, lives_begun: Int = 0 }
+pub data Saved {
+  progress: Progress? = none,
+  // This tells a life from an earlier one in the same house, with the same answers.
+  lives_begun: Int = 0,
+  // Older versions of the game saved elsewhere. This was their count when a life was last taken
+  // over.
+  taken_over: Int? = none,
+}
 
 Saved is Json
 Progress is Json
@@ -153,7 +159,7 @@ pub fn Saved.is_still_at(self, seen: Saved) -> Bool {
 // If another tab has moved on, or begun another life, the hunch was meant for a scene that has
 // gone.
 pub fn Saved.set_hunch(edit self, seen: Saved, face: Face, hunch: Hunch?) {
-  claim @lives_begun == old @lives_begun
+  claim @lives_begun == old @lives_begun and @taken_over == old @taken_over
   claim if old @progress is some(before) and (old self).is_still_at(seen) {
     @progress is some(after)
       and identical(after, with_hunch(before, face, hunch))
@@ -171,6 +177,7 @@ pub fn Saved.begin(edit self, house: House) -> Bool {
   claim result == (old @progress is none)
   claim @progress == (old @progress else Progress { house })
   claim @lives_begun == old @lives_begun + if old @progress is none { 1 } else { 0 }
+  claim @taken_over == old @taken_over
 
   if @progress is not none { return false }
   @progress = Progress { house }
@@ -186,11 +193,47 @@ pub fn Saved.leave(edit self, meant: Saved) {
     and now.answers.size >= then.answers.size
     and now.answers[..then.answers.size] == then.answers
   claim if is_that_life { @progress is none } else { @progress == old @progress }
-  claim @lives_begun == old @lives_begun
+  claim @lives_begun == old @lives_begun and @taken_over == old @taken_over
 
   if @lives_begun != meant.lives_begun { return }
   (some(current), some(seen)) = (@progress, meant.progress) else return
   if current.house == seen.house and current.answers.starts_with(seen.answers) { @progress = none }
+}
+
+// A killed browser can put an older version's save back as it was, at this life or an earlier one.
+pub fn Saved.has_taken_over(self, older: Saved) -> Bool {
+  claim result == (@taken_over is some(count) and older.lives_begun <= count)
+
+  older.lives_begun <= (@taken_over else return false)
+}
+
+// Carries on the life that an older version of the game saved, unless there's one here already.
+pub fn Saved.take_over(edit self, older: Saved) {
+  spec is_due =
+    old @progress is none and older.progress is not none and not (old self).has_taken_over(older)
+  claim if is_due {
+    identical(@progress, older.progress)
+      and @has_taken_over(older)
+      and @lives_begun == old @lives_begun + 1
+  } else {
+    identical(self, old self)
+  }
+
+  // A life is never taken over twice, so one that was left can't return.
+  claim every other: Saved {
+    @has_taken_over(other) or not (old self).has_taken_over(other)
+  }
+
+  // And no life counts as taken over unless it, or a later one, really was.
+  claim every other: Saved {
+    other.lives_begun <= older.lives_begun
+      or @has_taken_over(other) == (old self).has_taken_over(other)
+  }
+
+  if @progress is not none or older.progress is none or @has_taken_over(older) { return }
+  @progress = older.progress
+  @lives_begun += 1
+  @taken_over = older.lives_begun
 }
 
 // Once the player has gone on from a waking, its hunches are fixed for the rest of that life. Going

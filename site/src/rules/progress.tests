@@ -33,6 +33,24 @@ test "however tabs take turns, leaving erases just the life that was asked about
   }
 }
 
+test "an older version's life is taken over once, and never in place of another" (count: u8) {
+  older = Saved { progress: musing_in_2004(), lives_begun: count }
+  var saved = Saved {}
+  _ = saved.begin(9)
+  saved.take_over(older)
+  expect saved.progress?.house == 9 and not saved.has_taken_over(older)
+  saved.leave(copy saved)
+  saved.take_over(older)
+  expect saved.progress == older.progress
+  saved.leave(copy saved)
+  saved.take_over(older)
+  expect saved.progress is none
+
+  // The older version has begun another life since, in a tab that was still open.
+  saved.take_over(Saved { ..older, lives_begun: older.lives_begun + 1 })
+  expect saved.progress == older.progress
+}
+
 // In 2004, faces 0 to 3 are old ones, and 4 to 6 are in the room.
 fn musing_in_2004() -> Progress {
   Progress {
