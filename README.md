@@ -17,7 +17,7 @@ commands need Node 22.15 or later, and the tests need Chromium.
 
     stet run --watch    # serves it at http://127.0.0.1:8080
     stet prove          # proves the claims
-    stet test           # runs the tests
+    stet test --scripts # runs the tests, and the scripts in test/, which play the built site in `chromium`
     stet release        # writes the site to site/dist
     slow/every_house.sh # audits every chronicle that the game can tell, in about five minutes
 
@@ -33,8 +33,7 @@ run of answers. All the rules below share these gaps:
   That the page gives those rules the right things, and saves and draws what they say, is only tested.
 - It's only tested that the game never hangs or panics. The indexes and sums that aren't proved safe are checked
   at run time.
-- A reload can undo whatever wasn't saved. The game warns if a save fails, but not if the browser is killed and
-  loses the last minute's saves, or if a save is too damaged to read.
+- A reload can undo whatever wasn't saved. The game warns if a save fails.
 
 **You wake at most twelve times.** That's proved, and so is that you can go on waking until the
 twelve or the years are used up. It's also proved that until the twelfth waking, every splash is offered
@@ -45,11 +44,21 @@ lived, that each waking is later than the last, and that no move takes back an a
 the life from 1946 after each answer, and it's proved that this only adds to the life so far. That a reload or
 a second tab can't take an answer back, or answer the same splash again, is only tested.
 
+**Whatever you did at least three seconds before the browser was killed still stands:** settling, answers, hunches
+and leaving. It may take a moment after the page opens to come back. That's only tested, by really killing Chromium,
+and by emptying every storage area that a crash can undo after each kind of step. The sound button's setting can be lost.
+
+**A life that an older version saved opens where it was, and never returns once you've left it.** Those versions
+saved where a killed browser could undo it, so the life is taken over as the page opens. It's proved that taking over
+copies it exactly, never replaces a life, and never takes the same life twice. That the page does this, and erases
+the older copy only once the life is safely saved or left, is only tested. A tab that's still running an older version
+then shows its title screen. A life that's begun there waits until the game is opened with no other life.
+
 **A saved life, finished or not, is erased only after you've agreed to leave that life.** "Start over",
 "Find another sill" and settling by a link all ask "Leave this sill?", and it's proved that no part of the page
 leaves without a yes to that question. That's the one proof about the page itself, and it relies on Stet's
-experimental model of a page. The compiler checks that only beginning, making a move, having a hunch, leaving and
-the sound button write to storage. It's proved that neither beginning nor a hunch replaces a saved life, and that
+experimental model of a page. The compiler checks that only beginning, making a move, having a hunch, leaving, taking
+over an older life and the sound button write to storage. It's proved that neither beginning nor a hunch replaces a saved life, and that
 leaving one life never erases another that was begun since, even in the same house. That the life being left is
 the one that you were asked about is only tested. A life that another tab has only played further is still that life.
 

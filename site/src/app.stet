@@ -17,7 +17,8 @@ import ./views/window { Picture }
 with Copier = BrowserCopier {}
 
 // On every screen, a saved life is erased only once the player has agreed to leave. The only other
-// ways to its save are beginning, making a move and having a hunch, and none of those loses a life.
+// ways to its save are beginning, making a move, having a hunch and taking over an older version's
+// life, and none of those loses a life.
 claim before session.leave_the_house(_) { dialog.confirm("Leave this sill?") returned true }
 
 claim never uses Storage.set except [
@@ -25,6 +26,7 @@ claim never uses Storage.set except [
   session.make,
   session.set_hunch,
   session.leave_the_house,
+  session.take_over_older_life,
   sound.toggle,
 ]
 

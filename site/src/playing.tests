@@ -49,17 +49,17 @@ pub fn color_at(tab: BrowserTab, x: F64, y: F64) -> (Int, Int, Int) {
 // The page hears this as another tab's save.
 pub fn save_elsewhere(tab: BrowserTab, house: Int, answers: [Bool], step: Step) {
   progress = Progress { house: House(house), answers: copy answers, step }
-  tab.store(:local, "moss", json.encode(Saved { progress }))
+  tab.store(:unsent, "moss", json.encode(Saved { progress }))
 }
 
 pub fn saved_progress(tab: BrowserTab) -> Progress? {
-  json.decode<Saved>(try tab.stored(:local, "moss")).progress
+  json.decode<Saved>(try tab.stored(:unsent, "moss")).progress
 }
 
 // Reopens the page as if these answers had been given in house 7.
 pub fn restore(tab: BrowserTab, answers: [Bool], step: Step) {
   tab.store(
-    :local,
+    :unsent,
     "moss",
     `{"progress":{"house":7,"answers":` + json.encode(answers) + `,"step":"` + step.name + `"}}`,
   )

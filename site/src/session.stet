@@ -13,8 +13,13 @@ const shortest_pause = 700ms
 const slowest_year = 350ms
 const longest_drift = 4s
 
-// Each answer is saved as it's given, so reloading the page doesn't turn back time.
-live saved = storage.slot("moss", Saved {}, on.outside_change: stop_drifting())
+// Each answer is saved as it's given, so reloading the page doesn't turn back time. Nor does
+// killing the browser, since :unsent is the one area that outlasts that.
+live saved = storage.slot("moss", Saved {}, area: :unsent, on.outside_change: stop_drifting())
+
+// Older versions of the game saved here.
+live older_save = storage.slot("moss", Saved {}, shows_notice: false)
+
 pub live save: Saved = @saved.value
 pub live invitation: Invitation? = invitation_in(router.url)
 
@@ -51,6 +56,25 @@ pub live year = @drifting_year else @true_year
 pub live is_drifting = @drifting_year is not none
 pub live is_ready = not pause.running
 
+task watch_older_save {
+  restart on @older_save.value
+
+  take_over_older_life()
+}
+
+// The older save goes only once its life is safe here.
+pub fn take_over_older_life() {
+  older = copy @older_save.value
+  if older.progress is none { return }
+  @saved.change(it => it.take_over(older))
+  if not @saved.has_failed { erase_older_copy() }
+}
+
+fn erase_older_copy() {
+  older = copy @older_save.value
+  if @save.has_taken_over(older) { @older_save.change(it => it.leave(older)) }
+}
+
 // If another tab has just begun a life, that one is kept, and so is the invitation.
 pub fn begin(house: House) {
   has_begun = @saved.change(it => it.begin(house))
@@ -70,6 +94,9 @@ pub fn drop_invitation() {
 pub fn leave_the_house(meant: Saved) {
   stop_drifting()
   @saved.change(it => it.leave(meant))
+
+  // If there was no room to move the life here, it's still in the older save.
+  if @save.progress is none { erase_older_copy() }
 }
 
 // Returns false if the move doesn't belong on this screen, or comes too soon after the last.

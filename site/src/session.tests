@@ -1,4 +1,4 @@
-import test_tabs { BrowserTab, TabStorageArea, css, open_tab, wait }
+import test_tabs { BrowserTab, TabStorageArea, css, open_blank_tab, open_tab, wait }
 import ./playing { choose, press, settle_in, when }
 import ./rules/progress { Step }
 
@@ -163,7 +163,7 @@ test "when the save jumps to another house, each screen looks as it would after 
 
 test "a damaged save starts afresh, and a greedy one still gets twelve wakings" {
   tab = settle_in()
-  tab.store(:local, "moss", `{"progress":{"house":0}}`)
+  tab.store(:unsent, "moss", `{"progress":{"house":0}}`)
   tab.reload()
   expect tab.is_visible("Settle on the sill")
   playing.begin(tab)
@@ -214,4 +214,96 @@ test "a house can be left, and another begun, though answers have gone unsaved" 
   press(tab, "Leave")
   playing.begin(tab)
   expect when(tab) == "Spring 1946" and tab.is_visible("12 wakings left")
+}
+
+// This is just what the game saved, in :local, before its saves outlasted a killed browser.
+const older_text = `{"progress":{"house":42,"answers":[true,true,true,true],"step":"musing","hunches":[[6,"someone_new"]]},"lives_begun":1}`
+
+fn open_with_older_save(address: Str, is_full: Bool = false) -> BrowserTab {
+  tab = open_blank_tab()
+  tab.store(:local, "moss", older_text)
+  tab.set_storage_full(is_full)
+  tab.visit(address)
+  tab.set_frame_rate(1)
+  tab
+}
+
+fn is_where_it_was(tab: BrowserTab) -> Bool {
+  tab.is_visible("Your hunch: someone new.")
+    and tab.is_visible("8 wakings left")
+    and tab.texts(css(".year")) == ["1952"]
+}
+
+fn start_over(tab: BrowserTab) {
+  tab.click("Start over")
+  press(tab, "Leave")
+}
+
+test "an older version's life opens where it was, and stays away once it's been left" {
+  set_time_limit(120s)
+  tab = open_with_older_save("/")
+  expect is_where_it_was(tab)
+  expect_it_outlasts_a_crash(tab)
+  start_over(tab)
+  tab.reload()
+  expect tab.is_visible("Settle on the sill")
+
+  // A killed browser may put the older save back.
+  tab.store(:local, "moss", older_text, is_heard: false)
+  tab.reload()
+  playing.begin(tab)
+  tab.reload()
+  expect when(tab) == "Spring 1946" and tab.is_visible("12 wakings left")
+  expect playing.saved_progress(tab)?.house == 7
+}
+
+test "neither its older save nor a damaged new one takes that life back in time" {
+  set_time_limit(120s)
+  tab = open_with_older_save("/")
+  press(tab, "Curl up and sleep")
+  press(tab, "Wake")
+  tab.store(:local, "moss", older_text, is_heard: false)
+  tab.reload()
+  expect tab.is_visible("7 wakings left")
+  tab.store(:unsent, "moss", `{"progress":`)
+  tab.reload()
+  expect tab.is_visible("Settle on the sill")
+}
+
+test "a link asks before an older version's life goes" {
+  tab = open_with_older_save("/?house=7")
+  tab.click("Settle on the sill")
+  press(tab, "Stay")
+  expect is_where_it_was(tab)
+}
+
+// A page test's full storage refuses even a shorter text, so test/older_save.mjs tries leaving.
+test "with no room to move it, an older version's life is kept" {
+  set_time_limit(120s)
+  tab = open_with_older_save("/", is_full: true)
+  tab.reload()
+  tab.set_frame_rate(1)
+  expect is_where_it_was(tab) and tab.stored(:local, "moss") == older_text
+}
+
+test "two tabs take over one life between them" {
+  set_time_limit(120s)
+  (first, second) = (open_tab("/"), open_tab("/"))
+  for tab in [first, second] { tab.set_frame_rate(1) }
+  first.store(:local, "moss", older_text)
+  wait(1s)
+  expect is_where_it_was(first) and is_where_it_was(second)
+  start_over(second)
+  for tab in [first, second] { expect tab.is_visible("Settle on the sill") }
+}
+
+test "a life that an older version saves meanwhile waits until this one has been left" {
+  set_time_limit(120s)
+  tab = settle_in()
+  tab.store(:local, "moss", older_text)
+  expect when(tab) == "Spring 1946"
+  start_over(tab)
+  expect tab.is_visible("Settle on the sill")
+  tab.reload()
+  expect is_where_it_was(tab)
 }

@@ -1,5 +1,6 @@
 // Plays the built site in a real Chromium, for what a page test can't do: kill the browser, reset
 // its graphics, or serve the site from a folder.
+import assert from "node:assert/strict";
 import { spawn } from "node:child_process";
 import { once } from "node:events";
 import { mkdtempSync, readFileSync, rmSync } from "node:fs";
@@ -94,6 +95,13 @@ export class Browser {
     return this.#end(() => process.kill(-this.#process.pid, "SIGKILL"));
   }
 
+  // Whatever was done before this call has the three seconds that it's promised.
+  async kill_and_open(address) {
+    await sleep(3000);
+    await this.kill();
+    return this.open(address);
+  }
+
   quit() {
     return this.#end(() => this.send("Browser.close"));
   }
@@ -134,6 +142,13 @@ class Tab {
       return phrases.every((phrase) => text.includes(phrase));
     };
     await until(shows_all, async () => `Expected ${JSON.stringify(phrases)} in: ${await this.text()}`);
+  }
+
+  // A new profile shows the title screen too, so this gives a life the time to come back.
+  async has_no_life() {
+    await sleep(2000);
+    await this.sees("Settle on the sill");
+    assert.doesNotMatch(await this.text(), /Go back to house/);
   }
 
   // Presses each of these buttons, as soon as it can be pressed.

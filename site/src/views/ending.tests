@@ -170,7 +170,7 @@ test "finding another sill asks first, and the memoir goes only if the player le
   set_time_limit(120s)
   tab = memoir_of(42, [1997])
   memoir = tab.texts(css(".book p"))
-  saved = tab.stored(:local, "moss")
+  saved = tab.stored(:unsent, "moss")
   for is_by_key in [false, true] {
     tab.click("Find another sill")
     expect tab.is_visible("Leave this sill?")
@@ -179,7 +179,7 @@ test "finding another sill asks first, and the memoir goes only if the player le
     )
     if is_by_key { tab.press("escape") } else { tab.click("Stay") }
     expect not tab.is_visible("Leave this sill?")
-    expect tab.texts(css(".book p")) == memoir and tab.stored(:local, "moss") == saved
+    expect tab.texts(css(".book p")) == memoir and tab.stored(:unsent, "moss") == saved
     tab.reload()
     expect tab.texts(css(".book p")) == memoir
   }
@@ -238,14 +238,14 @@ fn skip_to(tab: BrowserTab, game: Game, year: Int, step: Step) {
   var progress = playing.saved_progress(tab) else Progress { house: game.house }
   progress.answers = answers_in(game.house, game.wakings, until: year)
   progress.step = step
-  tab.store(:local, "moss", json.encode(Saved { progress }))
+  tab.store(:unsent, "moss", json.encode(Saved { progress }))
 }
 
 // Each choice is a year, the moss's name for a face in that year, and an answer to "Who was this?".
 fn ending_after(game: Game, choices: [(Int, Str, Str)]) -> BrowserTab {
   tab = open_tab("/")
   tab.set_frame_rate(1)
-  tab.store(:local, "moss", "\{}")
+  tab.store(:unsent, "moss", "\{}")
   for (year, name, answer) in choices {
     skip_to(tab, game, year, :musing)
     choose(tab, name, answer)
@@ -362,7 +362,7 @@ test "a crowded life, with a hunch about every face, fits a small phone to the e
 
   // The first waking has three faces.
   for face in 3..52 { progress.hunches[face] = :someone_new }
-  tab.store(:local, "moss", json.encode(Saved { progress }))
+  tab.store(:unsent, "moss", json.encode(Saved { progress }))
   tab.click(css(".musings li:first-child .ask"))
   expect tab.bounding_boxes(css(".who canvas")).all(box => box.width >= 72.0)
   expect not tab.overflows_horizontally(css("html, .who, .answers, .answers button"))

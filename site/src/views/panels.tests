@@ -117,7 +117,7 @@ test "settling by a link gives the same life as typing its number" {
   typed.type("House number", "42")
   expect first_scene(invited) == first_scene(typed)
   expect saved_progress(invited)?.house == 42
-  expect invited.stored(:local, "moss") == typed.stored(:local, "moss")
+  expect invited.stored(:unsent, "moss") == typed.stored(:unsent, "moss")
 }
 
 test "you can settle from an odd address" {
@@ -149,7 +149,7 @@ test "a link opens the title screen over a saved life, and settling asks before 
     (Step.watching, "life in", 7),
   )
   tab = follow_with_a_life("/?house={house}", step)
-  saved = tab.stored(:local, "moss")
+  saved = tab.stored(:unsent, "moss")
   expect is_invited_to(tab, house) and tab.count(css(".track .woke")) == 0
   for key in ["n", "w", "s"] { tab.press(key) }
   press(tab, "Settle on the sill")
@@ -157,7 +157,7 @@ test "a link opens the title screen over a saved life, and settling asks before 
   expect tab.is_visible(
     "Your {lost} house 7 will be lost. You'd begin again from 1946, in house {house}."
   )
-  expect tab.stored(:local, "moss") == saved and saved_progress(tab)?.step == step
+  expect tab.stored(:unsent, "moss") == saved and saved_progress(tab)?.step == step
   press(tab, "Leave")
   expect when(tab) == "Spring 1946" and tab.is_visible("12 wakings left")
   expect saved_progress(tab) == Progress { house: House(house) } and tab.address() == "/"
@@ -172,13 +172,13 @@ test "you can go back to a saved life from any link, or stay in it when you're a
     ("/?house=0", "button"),
   )
   tab = follow_with_a_life(link, :watching)
-  saved = tab.stored(:local, "moss")
+  saved = tab.stored(:unsent, "moss")
   expect tab.is_visible(no_house) == (link == "/?house=0")
   tab.click(if way == "button" { "Go back to house 7" } else { "Settle on the sill" })
   if way == "Stay" { tab.click("Stay") }
   if way == "escape" { tab.press("escape") }
   expect tab.is_visible("Awake, and green") and tab.is_visible("11 wakings left")
-  expect tab.stored(:local, "moss") == saved and tab.address() == "/"
+  expect tab.stored(:unsent, "moss") == saved and tab.address() == "/"
 }
 
 test "a link doesn't throw away a life that another tab begins while you're being asked" {

@@ -59,12 +59,12 @@ test "an old face that's chosen is disabled for the rest of the room, until it's
 test "Escape and the close button change nothing" {
   tab = musing_after(7, [1946, 1962, 1969])
   choose(tab, "Wren", "Wren 1946")
-  saved = tab.stored(:local, "moss")
+  saved = tab.stored(:unsent, "moss")
   for is_by_key in [false, true] {
     tab.click("I know better")
     expect is_asking(tab) and tab.texts(css(".answers [aria-current=true]")) == ["Wren 1946"]
     if is_by_key { tab.press("escape") } else { tab.click("Close") }
-    expect not is_asking(tab) and tab.stored(:local, "moss") == saved
+    expect not is_asking(tab) and tab.stored(:unsent, "moss") == saved
   }
 }
 
@@ -228,7 +228,7 @@ test "a save's hunches about faces that never were are left out" {
     progress.hunches[face] = :same_as(other)
   }
 
-  tab.store(:local, "moss", json.encode(Saved { progress }))
+  tab.store(:unsent, "moss", json.encode(Saved { progress }))
   tab.reload()
   expect hunches_shown(tab) == ["Your hunch: seen in 1946."] and tab.count(css(".mark")) == 1
 }

@@ -24,7 +24,7 @@ test "the ending's link names the house, and is the same whatever happened there
   choose(tab, "Soot", "Someone new")
   progress = saved_progress(tab) else panic("the hunch was saved")
   finished = Progress { ..progress, answers: answers_in(42, wakings), step: :feeling }
-  tab.store(:local, "moss", json.encode(Saved { progress: finished }))
+  tab.store(:unsent, "moss", json.encode(Saved { progress: finished }))
   press(tab, "Read the memoir")
   expect tab.is_visible("You against the moss") and tab.count(css(".waking")) == 3
 
