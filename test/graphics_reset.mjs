@@ -15,7 +15,8 @@ const on_the_gpu = [
 ];
 
 const browser = new Browser(on_the_gpu);
-const tab = await browser.open(await serve());
+const address = await serve();
+const tab = await browser.open(address);
 
 // Reading a canvas's own pixels would move it off the GPU, so this reads a copy. The big picture
 // never keeps still, so all that's asked of it is that it isn't blank.
@@ -45,9 +46,26 @@ async function expect_pictures_to_come_back(count) {
   await until(async () => `${await now()}` === `${before}`, async () => `Expected ${before}, but got ${await now()}`);
 }
 
-// Wren and Soot are in "Everyone I know", beside the big picture.
+// This goes through each kind of screen, so Wren and Soot meet several resets.
+await tab.sees("Settle on the sill");
+await expect_pictures_to_come_back(4);
 await tab.settle_in(42);
 await tab.press("Wake", "Who were they?", "Curl up and sleep");
 await tab.sees("Spring 1947");
 await expect_pictures_to_come_back(3);
+await tab.press("Wake");
+await tab.sees("Awake, and green");
+await expect_pictures_to_come_back(5);
+await tab.press("Who were they?", "I know better", "Someone new", "I know better");
+await tab.sees("Who was this?");
+await expect_pictures_to_come_back(14);
+
+// An older version's save is the quick way to a memoir.
+await tab.press("Close", "Start over", "Leave");
+await tab.sees("Settle on the sill");
+const progress = { house: 42, answers: Array(12).fill(true), step: "reading" };
+await tab.run((text) => (localStorage.moss = text), JSON.stringify({ progress }));
+await tab.visit(address);
+await tab.sees("My Life So Far");
+for (let reset = 1; reset <= 2; reset++) await expect_pictures_to_come_back(23);
 await browser.quit();
