@@ -119,6 +119,9 @@ ending says of that family, such as its namesakes and their parents, is only tes
 decision, speaks of sleeping through that one splash, after the same earlier answers. So does "It would have gone
 the same way had the moss slept through this one splash."
 
+**When the browser resets its graphics, every picture comes back as it was.** That's only tested, by resetting
+Chromium's on the title screen, at an omen, in a scene, in "Who was this?" and in a memoir.
+
 The other words, the pictures and the controls are only tested. The tests check just a few points of the
 pictures, and nothing checks what the sound is like.
 
@@ -229,7 +232,7 @@ All of it is in site/src.
   family.stet is the truth, and fate.stet decides each year. hunches.stet has the player's guesses, and
   score.stet judges them. link.stet writes and reads a house's link.
 - words/ has the scripts, the moss's thoughts and the memoir.
-- paint/ draws on the canvas.
+- paint/ draws on the canvas. A picture that keeps still goes through `keep_painted`, in views/canvas.stet.
 - session.stet has the page's state, and app.stet and views/ have its markup.
 
 A save is just the house number, the answers and the hunches, and the life is replayed from the first two.

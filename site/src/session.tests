@@ -127,7 +127,7 @@ test "a house can still be left if another tab has played on in it meanwhile" {
   for tab in [first, second] { expect tab.is_visible("Settle on the sill") }
 }
 
-// All the words on show, and a point in the first canvas of each kind that's painted only once.
+// All the words on show, and a point in the first canvas of each kind that keeps still.
 fn appearance(tab: BrowserTab) -> (Text, List<Int>) {
   wait(5s)
   var reds = List<Int>()

@@ -1,5 +1,6 @@
 // The memoir and the chronicle, side by side, and then the family as it really was.
 import browser
+import ../paint/brush { Pen }
 import ../paint/kitchen { long_after, paint_kitchen }
 import ../paint/tableau { tableau_of }
 import ../rules/hunches { Hunches }
@@ -11,6 +12,7 @@ import ../rules/verdict
 import ../words/household { generations }
 import ../words/memoir { Passage, last_words, legacy, namesake_sentences, passages }
 import ../words/scoring { final_score, remarks, score_sentence }
+import ./canvas { keep_painted }
 import ./portrait { Portrait }
 import ./sending { SendHouse }
 
@@ -100,16 +102,15 @@ view Spread(life: Life, hunches: Hunches, passage: Passage) {
   </div>
 }
 
-fn paint_keepsake(canvas: HTMLCanvasElement, life: Life, year: Int) {
-  pen = canvas.get_context("2d") else return
-
+fn paint_keepsake(pen: Pen, life: Life, year: Int) {
   // This crops the curtains and the sill, to leave more room for the faces.
   pen.scale(0.6, 0.6)
   pen.translate(-90, -45)
   paint_kitchen(pen, tableau_of(life.family, life.family.entry(year)), long_after, 0.0)
 }
 
-// A keepsake is painted once, so its key replaces it if the life is another one.
+// A keepsake keeps the scene that it was first given, so its key replaces it if the life is another
+// one.
 view Keepsake(life: Life, year: Int) {
   <canvas
     key={(life.house, copy life.wakings)}
@@ -117,7 +118,7 @@ view Keepsake(life: Life, year: Int) {
     height="300"
     role="img"
     aria-label="The kitchen in {year}"
-    on.mount={paint_keepsake(element, life, year)}
+    on.mount={await keep_painted(element, pen => paint_keepsake(pen, life, year))}
   ></canvas>
 }
 

@@ -2,13 +2,9 @@ import browser
 import ../paint/portrait { paint_portrait }
 import ../rules/face { Look }
 import ../words/musings { described }
+import ./canvas { keep_painted }
 
-fn paint(canvas: HTMLCanvasElement, look: Look) {
-  pen = canvas.get_context("2d") else return
-  paint_portrait(pen, look)
-}
-
-// A portrait is painted once, so its key replaces it if the face changes.
+// A portrait keeps the face that it was first given, so its key replaces it if the face changes.
 pub view Portrait(look: Look) {
   <canvas
     key={look}
@@ -17,6 +13,6 @@ pub view Portrait(look: Look) {
     height="120"
     role="img"
     aria-label={described(look)}
-    on.mount={paint(element, look)}
+    on.mount={await keep_painted(element, pen => paint_portrait(pen, look))}
   ></canvas>
 }
