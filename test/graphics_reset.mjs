@@ -15,8 +15,7 @@ const on_the_gpu = [
 ];
 
 const browser = new Browser(on_the_gpu);
-const address = await serve();
-const tab = await browser.open(address);
+const tab = await browser.open(await serve());
 
 // Reading a canvas's own pixels would move it off the GPU, so this reads a copy. The big picture
 // never keeps still, so all that's asked of it is that it isn't blank.
@@ -59,13 +58,7 @@ await expect_pictures_to_come_back(5);
 await tab.press("Who were they?", "I know better", "Someone new", "I know better");
 await tab.sees("Who was this?");
 await expect_pictures_to_come_back(14);
-
-// An older version's save is the quick way to a memoir.
-await tab.press("Close", "Start over", "Leave");
-await tab.sees("Settle on the sill");
-const progress = { house: 42, answers: Array(12).fill(true), step: "reading" };
-await tab.run((text) => (localStorage.moss = text), JSON.stringify({ progress }));
-await tab.visit(address);
-await tab.sees("My Life So Far");
+await tab.press("Close");
+await tab.skip_to_memoir(42);
 for (let reset = 1; reset <= 2; reset++) await expect_pictures_to_come_back(23);
 await browser.quit();

@@ -171,4 +171,15 @@ class Tab {
     await this.send("Input.insertText", { text: `${house}` });
     await this.press("Settle on the sill");
   }
+
+  // Leaves this life for one that woke for its first twelve splashes. An older version's save is
+  // the quick way there.
+  async skip_to_memoir(house) {
+    await this.press("Start over", "Leave");
+    await this.sees("Settle on the sill");
+    const progress = { house, answers: Array(12).fill(true), step: "reading" };
+    await this.run((text) => (localStorage.moss = text), JSON.stringify({ progress }));
+    await this.send("Page.reload");
+    await this.sees("My Life So Far");
+  }
 }
