@@ -41,6 +41,6 @@ await browser.quit();
 [browser, tab] = await open_with_older_save(true);
 await tab.press("Start over", "Leave");
 await tab.sees("Settle on the sill");
-await tab.visit(address);
+await tab.reload();
 await tab.has_no_life();
 await browser.quit();

@@ -2,7 +2,7 @@
 // its graphics, or serve the site from a folder.
 import assert from "node:assert/strict";
 import { spawn } from "node:child_process";
-import { once } from "node:events";
+import { EventEmitter, once } from "node:events";
 import { mkdtempSync, readFileSync, rmSync } from "node:fs";
 import { createServer } from "node:http";
 import { tmpdir } from "node:os";
@@ -40,7 +40,7 @@ export async function until(is_so, explain) {
 export class Browser {
   #profile = mkdtempSync(join(tmpdir(), "moss-"));
   #process = null;
-  #waiting = new Map();
+  #messages = new EventEmitter();
   #calls = 0;
 
   constructor(flags = []) {
@@ -63,8 +63,7 @@ export class Browser {
       const messages = (unread + text).split("\0");
       unread = messages.pop();
       for (const message of messages.map((it) => JSON.parse(it))) {
-        this.#waiting.get(message.id)?.(message);
-        this.#waiting.delete(message.id);
+        this.#messages.emit(message.id ?? `${message.sessionId} ${message.method}`, message);
       }
     });
   }
@@ -74,18 +73,19 @@ export class Browser {
     if (!this.#process) this.#start();
     const id = ++this.#calls;
     this.#process.stdio[3].write(JSON.stringify({ id, method, params, sessionId }) + "\0");
-    const { result, error } = await new Promise((resolve) => this.#waiting.set(id, resolve));
+    const [{ result, error }] = await once(this.#messages, id);
     if (error) throw new Error(`${method}: ${error.message}`);
     return result;
   }
 
-  // `first` is a script that runs before the page's own.
-  async open(address, first = "") {
+  async open(address) {
     const { targetId } = await this.send("Target.createTarget", { url: "about:blank" });
     const { sessionId } = await this.send("Target.attachToTarget", { targetId, flatten: true });
-    const tab = new Tab((method, params) => this.send(method, params, sessionId));
+    const tab = new Tab(
+      (method, params) => this.send(method, params, sessionId),
+      () => once(this.#messages, `${sessionId} Page.loadEventFired`),
+    );
     await tab.send("Page.enable");
-    await tab.send("Page.addScriptToEvaluateOnNewDocument", { source: first });
     await tab.visit(address);
     return tab;
   }
@@ -115,8 +115,9 @@ export class Browser {
 }
 
 class Tab {
-  constructor(send) {
+  constructor(send, next_load) {
     this.send = send;
+    this.next_load = next_load;
   }
 
   // Calls a function in the page.
@@ -127,8 +128,17 @@ class Tab {
     return reply.result.value;
   }
 
-  async visit(url) {
-    await this.send("Page.navigate", { url });
+  visit(url) {
+    return this.#load("Page.navigate", { url });
+  }
+
+  reload() {
+    return this.#load("Page.reload");
+  }
+
+  // A page that's on its way out can't be asked anything.
+  async #load(method, params) {
+    await Promise.all([this.next_load(), this.send(method, params)]);
     await this.sees("The Moss on the Sill");
   }
 
@@ -179,7 +189,7 @@ class Tab {
     await this.sees("Settle on the sill");
     const progress = { house, answers: Array(12).fill(true), step: "reading" };
     await this.run((text) => (localStorage.moss = text), JSON.stringify({ progress }));
-    await this.send("Page.reload");
+    await this.reload();
     await this.sees("My Life So Far");
   }
 }
