@@ -21,8 +21,8 @@ commands need Node 22.15 or later, and the tests need Chromium.
     stet release        # writes the site to site/dist
     slow/every_house.sh # audits every chronicle that the game can tell, in about five minutes
 
-The release has to be served at the top of its site. For a folder, give app.stet a `site.Config` with
-`base: "./"`, and the links follow.
+The release works at the top of a site or in any folder, with nothing to set. To serve it at /games/moss/, run
+`stet release` and copy what's in site/dist to that folder. The links follow.
 
 ## The rules, and how they're kept
 
@@ -183,7 +183,8 @@ among other parts of a query, and that it's taken out of the address.
 
 **A link tells nothing but the house number.** It's proved that a link is the site, the address's path,
 `?house=` and the number, and no more. That the page shows and copies just that text is only tested, and a
-browser's refusal to copy is tested with a stand-in.
+browser's refusal to copy is tested with a stand-in. The invitation and the link are tested in the built site, served
+at the top and in five folders.
 
 ## What the brief left open
 

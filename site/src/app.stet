@@ -1,5 +1,6 @@
 // The Moss on the Sill. This file has the page's frame, and picks the panel for each screen.
 import icons { Icon }
+import site
 import widgets/dialog
 import widgets/tooltips
 import ./rules/progress { House }
@@ -13,6 +14,10 @@ import ./views/ending { Ending }
 import ./views/musings { Acquaintances, Foretaste, Musings }
 import ./views/sending { BrowserCopier, Copier }
 import ./views/window { Picture }
+
+// One release works in any folder. A page test then can't open the page inside a folder, so
+// test/any_folder.mjs does.
+const config = site.Config { base: "./" }
 
 with Copier = BrowserCopier {}
 

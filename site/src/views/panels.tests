@@ -121,11 +121,8 @@ test "settling by a link gives the same life as typing its number" {
 }
 
 test "you can settle from an odd address" {
-  (link, after) = each(
-    ("/moss/index.html?house=42", "/moss/index.html"),
-    (`/?a=\&b=%&house=42#\`, "/?a=%5C&b=%#%5C"),
-    ("/.//?house=42", "//"),
-  )
+  (link, after) =
+    each(("/index.html?house=42", "/index.html"), (`/?a=\&b=%&house=42#\`, "/?a=%5C&b=%#%5C"))
   tab = follow(link)
   expect is_invited_to(tab, 42)
   press(tab, "Settle on the sill")

@@ -45,11 +45,11 @@ test "the ending's link names the house, and is the same whatever happened there
   expect tab.count(css(".waking")) == 0 and not tab.is_visible("Copied.")
 }
 
-test "a long address keeps its folder, loses its query and fragment, and fits a phone" {
-  folder = "/games/{"themossonthesill".repeat(6)}/index.html"
-  tab = ending_at("{folder}?from=mail#top", 42)
+test "a long address keeps its path, loses its query and fragment, and fits a phone" {
+  path = "/{"themossonthesill".repeat(7)}.html"
+  tab = ending_at("{path}?from=mail#top", 42)
   tab.resize(390, 800)
-  expect tab.texts(css(".address")) == ["https://page.test{folder}?house=42"]
+  expect tab.texts(css(".address")) == ["https://page.test{path}?house=42"]
   expect_it_fits(tab)
 }
 
