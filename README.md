@@ -224,10 +224,14 @@ The owner has settled these. The figures are from games with drawn answers.
 - **"Had it slept" speaks of one splash,** and **a life that another tab has played further is the same
   life.**
 - **Someone first seen as a baby can be met twice,** though the moss can never match a baby to anyone older.
+- **Two people can have the same portrait,** as when both are gray and differed only in hair color. That comes
+  up in about 1 life in 40.
+- **W, S and N go by the letter,** and not by the key's place. The buttons serve other alphabets.
+- **A save that's too damaged to read opens the title screen without a word.**
 
 ## The code
 
-All of it is in site/src.
+The game is all in site/src. test/ has the scripts that kill a browser, reset its graphics or serve the site from a folder.
 
 - rules/ has the game, with no vars or views. Start at life.stet. memory.stet is the moss's mind,
   family.stet is the truth, and fate.stet decides each year. hunches.stet has the player's guesses, and

@@ -1,5 +1,8 @@
 # Reviews
 
+Each review tells of the game as it was at the commit that it names. The bugs below have since been mended, and so has
+the killed browser. The owner has settled the other questions, which are among README.md's limits.
+
 ## 2027-01-09, of 4e46ad5
 
 This review looked where the one below didn't: at the pictures, at releasing, and at what a browser can take away.
@@ -34,7 +37,7 @@ Two small bugs were found, and neither loses a save. The code hasn't changed, so
 - **Two different people can have exactly the same portrait.** In house 65, wake only in 2003 and 2008. Hilda's
   photograph and her daughter Ruth are the same, pixel for pixel, since both are gray and they differ only in hair
   color. That happens in 253 of 9999 games, one in each house with `drawn_answers(house)`. README.md says that gray
-  hair hides its color, but newcomers.stet says that nobody has a double, so that a close look can always beat the moss.
+  hair hides its color, but a comment in newcomers.stet overlooked that.
 - **W, S and N go by the letter,** so S did nothing on a Russian layout. The buttons still work.
 
 ### What else was tried, and held

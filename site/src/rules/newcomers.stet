@@ -51,7 +51,8 @@ pub fn baby(family: Family, mother: Id, father: Id, sex: Sex, edit dice: Rng) ->
   }
 }
 
-// Nobody has a double, so a player who looks closely can always do better than the moss.
+// No two people of one sex have all the same features. Their portraits can still be the same, as
+// when gray hair hides the one difference.
 fn unlike_anyone(
   family: Family,
   sex: Sex,

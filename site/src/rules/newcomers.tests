@@ -14,7 +14,7 @@ fn add(edit family: Family, newcomers: List<Person>) {
   family.record(entry)
 }
 
-test "most daughters could be taken for their mothers, and none is her double" {
+test "most daughters could be taken for their mothers, and none has all her features" {
   var alike = 0
   for seed in 0..200 {
     var dice = random.new(seed)
@@ -27,7 +27,7 @@ test "most daughters could be taken for their mothers, and none is her double" {
   expect 150 <= alike < 200
 }
 
-test "sisters have their own names and their own faces" (seed: u16) {
+test "sisters have their own names and their own features" (seed: u16) {
   var dice = random.new(seed)
   var family = founded(edit dice)
   for _ in 0..3 { add(edit family, [baby(family, 0, 1, :female, edit dice)]) }
