@@ -50,17 +50,19 @@ and by emptying every storage area that a crash can undo after each kind of step
 
 **A life that an older version saved opens where it was, and never returns once you've left it.** Those versions
 saved where a killed browser could undo it, so the life is taken over as the page opens. It's proved that taking over
-copies it exactly, never replaces a life, and never takes the same life twice. That the page does this, and erases
-the older copy only once the life is safely saved or left, is only tested. A tab that's still running an older version
-then shows its title screen. A life that's begun there waits until the game is opened with no other life.
+copies it exactly, never replaces a life, and never takes the same life twice, going by the older version's count of
+lives. That the page does this, and erases the older copy only once the life is safely saved or left, is only tested.
+A tab that's still running an older version then shows its title screen. A life that's begun there waits until the
+game is opened with no other life.
 
 **A saved life, finished or not, is erased only after you've agreed to leave that life.** "Start over",
 "Find another sill" and settling by a link all ask "Leave this sill?", and it's proved that no part of the page
 leaves without a yes to that question. That's the one proof about the page itself, and it relies on Stet's
 experimental model of a page. The compiler checks that only beginning, making a move, having a hunch, leaving, taking
-over an older life and the sound button write to storage. It's proved that neither beginning nor a hunch replaces a saved life, and that
-leaving one life never erases another that was begun since, even in the same house. That the life being left is
-the one that you were asked about is only tested. A life that another tab has only played further is still that life.
+over an older life and the sound button write to storage. It's proved that neither beginning nor a hunch replaces a
+saved life, and that leaving one life never erases another that was begun since, even in the same house. That the
+life being left is the one that you were asked about is only tested. A life that another tab has only played further
+is still that life.
 
 **The moss identifies people solely by resemblance.** Its memory is given looks, and never a name or an
 id. These are proved:
@@ -231,7 +233,8 @@ The owner has settled these. The figures are from games with drawn answers.
 
 ## The code
 
-The game is all in site/src. test/ has the scripts that kill a browser, reset its graphics or serve the site from a folder.
+The game is all in site/src. test/ has the scripts that kill a browser, reset its graphics or serve the site
+from a folder. `stet release` runs them only with `--scripts`.
 
 - rules/ has the game, with no vars or views. Start at life.stet. memory.stet is the moss's mind,
   family.stet is the truth, and fate.stet decides each year. hunches.stet has the player's guesses, and
