@@ -1,10 +1,12 @@
-import test_tabs { css, open_tab, wait }
-import ./playing { press, settle_in, sleep_until, when }
+import test_tabs { css, wait }
+import ./playing { open_page, plant, press, settle_in, sleep_until, wake_through, when }
+import ./rules/progress { Progress }
+import ./rules/samples { progress_in }
 
 with test_tabs
 
 test "a house number has to be from 1 to 9999" {
-  tab = open_tab("/")
+  tab = open_page()
   expect not tab.is_disabled("Settle on the sill")
   for mistake in ["", "0", "10000", "seven"] {
     tab.type("House number", mistake)
@@ -13,7 +15,7 @@ test "a house number has to be from 1 to 9999" {
 }
 
 test "the title screen tells of hunches" {
-  expect open_tab("/").has_text(css("#panel"), "say so with a hunch")
+  expect open_page().has_text(css("#panel"), "say so with a hunch")
 }
 
 test "an omen tells the splash, who is near, and whether there's a decision" {
@@ -48,7 +50,7 @@ test "a double click answers only one splash" {
 
 test "the timeline marks each splash at its year, and none that's still to come" {
   tab = settle_in()
-  playing.restore(tab, [false; 10] + [true], :watching)
+  plant(tab, progress_in(7, [1969], :watching))
   track = tab.bounding_box(css(".track"))
   years = tab.bounding_boxes(css(".track i"))
     .map(mark => 1946.0 + (79.0 * (mark.x + mark.width / 2.0 - track.x) / track.width).round())
@@ -56,17 +58,17 @@ test "the timeline marks each splash at its year, and none that's still to come"
     == [1946.0, 1947.0, 1949.0, 1952.0, 1955.0, 1956.0, 1959.0, 1962.0, 1965.0, 1968.0, 1969.0]
 
   // After the twelfth waking, the family has already lived to the end.
-  playing.restore(tab, [true; 12], :watching)
+  plant(tab, Progress { house: 7, answers: [true; 12], step: :watching })
   expect tab.count(css(".track i")) == 12
 }
 
 test "the last splash says that it's the last" {
   tab = settle_in()
   expect not tab.is_visible("This is the last splash of all.")
-  playing.restore(tab, [false; 32], :feeling)
+  plant(tab, Progress { house: 7, answers: [false; 32], step: :feeling })
   sleep_until(tab, 2025)
   expect tab.is_visible("This is the last splash of all.")
-  playing.wake_through(tab)
+  wake_through(tab)
   expect tab.is_visible("Eighty years have passed")
 }
 

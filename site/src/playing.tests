@@ -1,18 +1,33 @@
 // These are the steps that the page's tests share. Most of them play in house 7.
 import json
-import test_tabs { BrowserTab, css, open_tab, wait }
-import ./rules/progress { House, Progress, Saved, Step }
-import ./rules/samples { answers_in }
+import test_tabs { BrowserTab, TabStorageArea, css, open_blank_tab, wait }
+import ./rules/hunches { Hunches }
+import ./rules/progress { Progress, Saved }
+import ./rules/samples { progress_in }
 
-pub fn settle_in() -> BrowserTab {
-  tab = open_tab("/")
-  begin(tab)
+// A tab with no page yet. The picture is painted in every frame, and a test's wait runs them all,
+// so at the usual sixty a second a game would take minutes. The rate outlasts a reload or a visit.
+pub fn blank_tab(browser: Str = "tab") -> BrowserTab {
+  tab = open_blank_tab(browser: browser)
+  tab.set_frame_rate(1)
   tab
 }
 
-pub fn begin(tab: BrowserTab) {
-  tab.set_frame_rate(1)
-  tab.type("House number", "7")
+// Tabs share their storage, unless they're in different browsers.
+pub fn open_page(address: Str = "/", browser: Str = "tab") -> BrowserTab {
+  tab = blank_tab(browser: browser)
+  tab.visit(address)
+  tab
+}
+
+pub fn settle_in() -> BrowserTab {
+  tab = open_page()
+  begin_life(tab)
+  tab
+}
+
+pub fn begin_life(tab: BrowserTab, house: Int = 7) {
+  tab.type("House number", "{house}")
   press(tab, "Settle on the sill")
 }
 
@@ -20,6 +35,11 @@ pub fn begin(tab: BrowserTab) {
 pub fn press(tab: BrowserTab, label: Str) {
   tab.click(label)
   wait(5s)
+}
+
+pub fn start_over(tab: BrowserTab) {
+  tab.click("Start over")
+  press(tab, "Leave")
 }
 
 pub fn when(tab: BrowserTab) -> Text { tab.texts(css("#panel .when")).join("") }
@@ -46,35 +66,6 @@ pub fn color_at(tab: BrowserTab, x: F64, y: F64) -> (Int, Int, Int) {
   (color.r, color.g, color.b)
 }
 
-// The page hears this as another tab's save.
-pub fn save_elsewhere(tab: BrowserTab, house: Int, answers: [Bool], step: Step) {
-  progress = Progress { house: House(house), answers: copy answers, step }
-  tab.store(:unsent, "moss", json.encode(Saved { progress }))
-}
-
-pub fn saved_progress(tab: BrowserTab) -> Progress? {
-  json.decode<Saved>(try tab.stored(:unsent, "moss")).progress
-}
-
-// Reopens the page as if these answers had been given in house 7.
-pub fn restore(tab: BrowserTab, answers: [Bool], step: Step) {
-  tab.store(
-    :unsent,
-    "moss",
-    `{"progress":{"house":7,"answers":` + json.encode(answers) + `,"step":"` + step.name + `"}}`,
-  )
-  tab.reload()
-  tab.set_frame_rate(1)
-}
-
-// Opens "Who were they?" at the last of these wakings.
-pub fn musing_after(house: Int, wakings: [Int]) -> BrowserTab {
-  tab = open_tab("/")
-  tab.set_frame_rate(1)
-  save_elsewhere(tab, house, answers_in(house, wakings, until: wakings[wakings.size - 1]), :musing)
-  tab
-}
-
 // The button of the face in the room that the moss calls this.
 pub fn know_better(tab: BrowserTab, name: Str) -> Text {
   row = tab.texts(css(".musings h3")).find_where(heading => heading.starts_with("{name} "))
@@ -89,4 +80,54 @@ pub fn choose(tab: BrowserTab, name: Str, text: Str) {
   tab.click(know_better(tab, name))
   tab.click(answer(text))
   wait(1s)
+}
+
+// The rest of these skip ahead by way of the save, and no other test says where that's kept.
+const save_area = TabStorageArea.unsent
+const save_key = "moss"
+
+// The page hears this as another tab's save.
+pub fn plant_text(tab: BrowserTab, text: Str) { tab.store(save_area, save_key, text) }
+
+pub fn plant(tab: BrowserTab, progress: Progress) {
+  plant_text(tab, json.encode(Saved { progress }))
+}
+
+pub fn saved_text(tab: BrowserTab) -> Text? { tab.stored(save_area, save_key) }
+
+pub fn saved_progress(tab: BrowserTab) -> Progress? {
+  json.decode<Saved>(try saved_text(tab)).progress
+}
+
+// Opens "Who were they?" at the last of these wakings.
+pub fn open_musing(house: Int, wakings: [Int]) -> BrowserTab {
+  tab = open_page()
+  plant(tab, progress_in(house, wakings, :musing))
+  tab
+}
+
+// Opens the ending of a life in which the moss woke in just these years. Each choice is a year, the
+// moss's name for a face in that year, and an answer to "Who was this?".
+pub fn open_ending(
+  house: Int,
+  wakings: [Int],
+  choices: [(Int, Str, Str)] = [],
+  address: Str = "/",
+) -> BrowserTab {
+  tab = open_page(address: address)
+  var hunches = Hunches()
+  for (year, name, text) in choices {
+    plant(tab, Progress {
+      ..progress_in(house, wakings.filter(it => it <= year), :musing),
+      hunches,
+    })
+
+    choose(tab, name, text)
+    hunches = saved_progress(tab)?.hunches else panic("nothing is saved")
+  }
+
+  plant(tab, Progress { ..progress_in(house, wakings, :feeling), hunches })
+  press(tab, "Read the memoir")
+  expect tab.texts(css(".waking .record b")) == wakings.map(year => "{year}")
+  tab
 }

@@ -1,5 +1,9 @@
-import test_tabs { BrowserTab, TabStorageArea, css, open_blank_tab, open_tab, wait }
-import ./playing { choose, press, settle_in, when }
+import json
+import test_tabs { BrowserTab, TabStorageArea, css, wait }
+import ./playing {
+  begin_life, blank_tab, choose, open_page, plant, plant_text, press, saved_progress, settle_in,
+  start_over, when,
+}
 import ./rules/progress { Step }
 
 with test_tabs
@@ -26,7 +30,6 @@ fn expect_it_outlasts_a_crash(tab: BrowserTab) {
   }
 
   tab.reload()
-  tab.set_frame_rate(1)
   wait(5s)
   expect tab.texts(parts) == shown
 }
@@ -47,7 +50,7 @@ test "a crash takes back no step of any kind, from settling to leaving" {
     expect_it_outlasts_a_crash(tab)
   }
 
-  playing.restore(tab, [true; 12], :feeling)
+  plant(tab, Progress { house: 7, answers: [true; 12], step: :feeling })
   press(tab, "Read the memoir")
   expect_it_outlasts_a_crash(tab)
   tab.click("Find another sill")
@@ -57,8 +60,7 @@ test "a crash takes back no step of any kind, from settling to leaving" {
 
 test "two tabs share one life, and can't both answer a splash" {
   first = settle_in()
-  second = open_tab("/")
-  second.set_frame_rate(1)
+  second = open_page()
   expect when(second) == "Spring 1946"
   first.click("Sleep on")
   wait(200ms)
@@ -84,20 +86,17 @@ test "starting over asks first, even while the years are going by" {
   tab.click("Start over")
   tab.click("Leave")
   expect tab.is_visible("Settle on the sill")
-  playing.begin(tab)
+  begin_life(tab)
   expect when(tab) == "Spring 1946" and tab.is_visible("12 wakings left")
 }
 
 test "a question about leaving one house doesn't throw away another" {
   set_time_limit(120s)
   first = settle_in()
-  second = open_tab("/")
-  second.set_frame_rate(1)
+  second = open_page()
   first.click("Start over")
-  second.click("Start over")
-  press(second, "Leave")
-  second.type("House number", "9")
-  press(second, "Settle on the sill")
+  start_over(second)
+  begin_life(second, house: 9)
   press(second, "Wake")
   press(first, "Leave")
   for tab in [first, second] { expect tab.is_visible("Awake, and green") }
@@ -106,12 +105,10 @@ test "a question about leaving one house doesn't throw away another" {
 test "nor does it throw away a new life in the same house" {
   set_time_limit(120s)
   first = settle_in()
-  second = open_tab("/")
-  second.set_frame_rate(1)
+  second = open_page()
   first.click("Start over")
-  second.click("Start over")
-  press(second, "Leave")
-  playing.begin(second)
+  start_over(second)
+  begin_life(second)
   press(second, "Wake")
   press(first, "Leave")
   for tab in [first, second] { expect tab.is_visible("Awake, and green") }
@@ -119,8 +116,7 @@ test "nor does it throw away a new life in the same house" {
 
 test "a house can still be left if another tab has played on in it meanwhile" {
   first = settle_in()
-  second = open_tab("/")
-  second.set_frame_rate(1)
+  second = open_page()
   first.click("Start over")
   press(second, "Wake")
   press(first, "Leave")
@@ -148,50 +144,56 @@ fn appearance(tab: BrowserTab) -> (Text, List<Int>) {
 
 test "when the save jumps to another house, each screen looks as it would after a reload" {
   set_time_limit(180s)
-  tab = open_tab("/")
+  tab = open_page()
   for step in Step.all {
     answers = List.filled_by(if step == :reading { 45 } else { 1 }, i => i == 0)
-    playing.restore(tab, answers, step)
+    plant(tab, Progress { house: 7, answers, step })
+    tab.reload()
     before = appearance(tab)
-    playing.save_elsewhere(tab, 262, answers, step)
+    plant(tab, Progress { house: 262, answers, step })
     jumped = appearance(tab)
     tab.reload()
-    tab.set_frame_rate(1)
     expect jumped == appearance(tab) and jumped.1 != before.1
   }
 }
 
 test "a damaged save starts afresh, and a greedy one still gets twelve wakings" {
   tab = settle_in()
-  tab.store(:unsent, "moss", `{"progress":{"house":0}}`)
+  plant_text(tab, `{"progress":{"house":0}}`)
   tab.reload()
   expect tab.is_visible("Settle on the sill")
-  playing.begin(tab)
+  begin_life(tab)
   expect when(tab) == "Spring 1946"
-  playing.restore(tab, [true; 30], :feeling)
+  plant(tab, Progress { house: 7, answers: [true; 30], step: :feeling })
+  tab.reload()
   expect tab.is_visible("0 wakings left") and tab.count(css(".track .woke")) == 12
   expect tab.is_visible("Eighty years have passed") and not tab.is_visible("Wake")
 }
 
 test "a memoir that was saved without a count of lives opens, and can be left" {
-  tab = open_tab("/")
-  playing.restore(tab, [true; 12], :reading)
+  tab = open_page()
+  plant_text(
+    tab,
+    `{"progress":{"house":7,"answers":` + json.encode([true; 12]) + `,"step":"reading"}}`,
+  )
+  tab.reload()
   expect tab.count(css(".waking")) == 12
   tab.click("Find another sill")
   tab.click("Leave")
-  expect playing.saved_progress(tab) is none
+  expect saved_progress(tab) is none
 }
 
 test "a save can't skip ahead to the truth" {
   tab = settle_in()
-  playing.restore(tab, [false], :reading)
+  plant(tab, Progress { house: 7, answers: [false], step: :reading })
+  tab.reload()
   expect when(tab) == "Spring 1947" and tab.is_visible("Wake")
 }
 
 test "the game can be played when nothing can be saved" {
-  tab = open_tab("/")
+  tab = open_page()
   tab.set_storage_full(true)
-  playing.begin(tab)
+  begin_life(tab)
   press(tab, "Sleep on")
   press(tab, "Sleep on")
   expect when(tab) == "Spring 1949"
@@ -210,21 +212,26 @@ test "a house can be left, and another begun, though answers have gone unsaved" 
   tab = settle_in()
   tab.set_storage_full(true)
   press(tab, "Wake")
-  tab.click("Start over")
-  press(tab, "Leave")
-  playing.begin(tab)
+  start_over(tab)
+  begin_life(tab)
   expect when(tab) == "Spring 1946" and tab.is_visible("12 wakings left")
 }
 
-// This is just what the game saved, in :local, before its saves outlasted a killed browser.
+// This is just what the game saved, and where, before its saves outlasted a killed browser.
 const older_text = `{"progress":{"house":42,"answers":[true,true,true,true],"step":"musing","hunches":[[6,"someone_new"]]},"lives_begun":1}`
 
+const older_area = TabStorageArea.local
+const older_key = "moss"
+
+fn plant_older_save(tab: BrowserTab, is_heard: Bool = true) {
+  tab.store(older_area, older_key, older_text, is_heard: is_heard)
+}
+
 fn open_with_older_save(address: Str, is_full: Bool = false) -> BrowserTab {
-  tab = open_blank_tab()
-  tab.store(:local, "moss", older_text)
+  tab = blank_tab()
+  plant_older_save(tab)
   tab.set_storage_full(is_full)
   tab.visit(address)
-  tab.set_frame_rate(1)
   tab
 }
 
@@ -232,11 +239,6 @@ fn is_where_it_was(tab: BrowserTab) -> Bool {
   tab.is_visible("Your hunch: someone new.")
     and tab.is_visible("8 wakings left")
     and tab.texts(css(".year")) == ["1952"]
-}
-
-fn start_over(tab: BrowserTab) {
-  tab.click("Start over")
-  press(tab, "Leave")
 }
 
 test "an older version's life opens where it was, and stays away once it's been left" {
@@ -249,12 +251,12 @@ test "an older version's life opens where it was, and stays away once it's been 
   expect tab.is_visible("Settle on the sill")
 
   // A killed browser may put the older save back.
-  tab.store(:local, "moss", older_text, is_heard: false)
+  plant_older_save(tab, is_heard: false)
   tab.reload()
-  playing.begin(tab)
+  begin_life(tab)
   tab.reload()
   expect when(tab) == "Spring 1946" and tab.is_visible("12 wakings left")
-  expect playing.saved_progress(tab)?.house == 7
+  expect saved_progress(tab)?.house == 7
 }
 
 test "neither its older save nor a damaged new one takes that life back in time" {
@@ -262,10 +264,10 @@ test "neither its older save nor a damaged new one takes that life back in time"
   tab = open_with_older_save("/")
   press(tab, "Curl up and sleep")
   press(tab, "Wake")
-  tab.store(:local, "moss", older_text, is_heard: false)
+  plant_older_save(tab, is_heard: false)
   tab.reload()
   expect tab.is_visible("7 wakings left")
-  tab.store(:unsent, "moss", `{"progress":`)
+  plant_text(tab, `{"progress":`)
   tab.reload()
   expect tab.is_visible("Settle on the sill")
 }
@@ -282,15 +284,13 @@ test "with no room to move it, an older version's life is kept" {
   set_time_limit(120s)
   tab = open_with_older_save("/", is_full: true)
   tab.reload()
-  tab.set_frame_rate(1)
-  expect is_where_it_was(tab) and tab.stored(:local, "moss") == older_text
+  expect is_where_it_was(tab) and tab.stored(older_area, older_key) == older_text
 }
 
 test "two tabs take over one life between them" {
   set_time_limit(120s)
-  (first, second) = (open_tab("/"), open_tab("/"))
-  for tab in [first, second] { tab.set_frame_rate(1) }
-  first.store(:local, "moss", older_text)
+  (first, second) = (open_page(), open_page())
+  plant_older_save(first)
   wait(1s)
   expect is_where_it_was(first) and is_where_it_was(second)
   start_over(second)
@@ -300,7 +300,7 @@ test "two tabs take over one life between them" {
 test "a life that an older version saves meanwhile waits until this one has been left" {
   set_time_limit(120s)
   tab = settle_in()
-  tab.store(:local, "moss", older_text)
+  plant_older_save(tab)
   expect when(tab) == "Spring 1946"
   start_over(tab)
   expect tab.is_visible("Settle on the sill")

@@ -1,7 +1,7 @@
 import json
 import random
 import ./hunches { possible }
-import ./samples { answers_in }
+import ./samples { progress_in }
 
 // A question that some tab has open, and which life it was asked about, counting from 1.
 data Question { seen: Saved, nth_life: Int }
@@ -52,13 +52,7 @@ test "an older version's life is taken over once, and never in place of another"
 }
 
 // In 2004, faces 0 to 3 are old ones, and 4 to 6 are in the room.
-fn musing_in_2004() -> Progress {
-  Progress {
-    house: 7,
-    answers: answers_in(7, [1946, 1962, 1969, 2004], until: 2004),
-    step: :musing,
-  }
-}
+fn musing_in_2004() -> Progress { progress_in(7, [1946, 1962, 1969, 2004], :musing) }
 
 test "a face has one hunch, which can be changed or withdrawn" {
   var progress = musing_in_2004()

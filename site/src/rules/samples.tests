@@ -3,6 +3,7 @@ import random
 import ./face { Age, Features, Look }
 import ./family { Family }
 import ./life { Life }
+import ./progress { House, Progress, Step }
 
 pub const mother = Look {
   sex: :female,
@@ -42,11 +43,14 @@ pub fn played_in(house: Int, wakings: [Int], until: Int = 2025) -> Life {
   life
 }
 
-// The answers that a player gives to live that life.
-pub fn answers_in(house: Int, wakings: [Int], until: Int = 2025) -> List<Bool> {
-  played_in(house, wakings, until: until).family.chronicle
+// The progress of a player who wakes in just these years. At a step that shows a waking, they've
+// got to the last of them. At any other, they've slept on to the end.
+pub fn progress_in(house: Int, wakings: [Int], step: Step) -> Progress {
+  until = if step is :watching | :musing { wakings[wakings.size - 1] } else { 2025 }
+  answers = played_in(house, wakings, until: until).family.chronicle
     .filter(entry => entry.has_splash and entry.year <= until)
     .map(entry => wakings.has(entry.year))
+  Progress { house: House(house), answers, step }
 }
 
 // An answer for every splash that a house could have. Generated Bools would nearly always spend the

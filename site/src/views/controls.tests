@@ -1,5 +1,6 @@
-import test_tabs { css, open_tab, wait }
-import ../playing { press, settle_in, when }
+import test_tabs { css, wait }
+import ../playing { begin_life, open_page, plant, press, settle_in, when }
+import ../rules/progress { Progress }
 
 with test_tabs
 
@@ -28,23 +29,23 @@ test "a key does nothing while the years go by, or behind the dialog" {
 }
 
 test "the sound stays off after a reload" {
-  tab = open_tab("/")
+  tab = open_page()
   tab.click("Turn the sound off")
   tab.reload()
   expect tab.is_visible("Turn the sound on")
 }
 
 test "nothing spills off a phone, and each screen starts at the top" {
-  tab = open_tab("/")
+  tab = open_page()
   tab.resize(360, 640)
-  playing.begin(tab)
+  begin_life(tab)
   for label in ["Sleep on", "Wake", "Who were they?", "Curl up and sleep"] {
     press(tab, label)
     expect not tab.overflows_horizontally(css("html"))
     expect tab.bounding_box(css("h1")).y >= 0.0
   }
 
-  playing.restore(tab, [true; 12], :reading)
+  plant(tab, Progress { house: 7, answers: [true; 12], step: :reading })
   expect tab.is_visible("Who was who") and not tab.overflows_horizontally(css("html"))
 }
 

@@ -1,34 +1,16 @@
-import json
-import test_tabs { BrowserTab, css, open_tab }
-import ../playing { choose, press, restore, settle_in, wake_through }
-import ../rules/progress { House, Progress, Saved, Step }
-import ../rules/samples { answers_in, played_in }
+import test_tabs { BrowserTab, css, wait }
+import ../playing {
+  begin_life, open_ending, open_musing, open_page, plant, press, saved_progress, saved_text,
+  settle_in, wake_through,
+}
+import ../rules/samples { progress_in }
 
 with test_tabs
 
-// The moss wakes at these of house 7's splashes, counting from 0, and the memoir is opened.
-fn memoir_after(wakings: [Int]) -> BrowserTab {
-  tab = open_tab("/")
-  restore(tab, List.filled_by(45, i => wakings.has(i)), :feeling)
-  press(tab, "Read the memoir")
-  tab
-}
-
-// Opens the ending of a game in this house, in which the moss woke in just these years.
-fn memoir_of(house: Int, wakings: [Int]) -> BrowserTab {
-  splashes = played_in(house, wakings).family.chronicle.filter(entry => entry.has_splash)
-  tab = open_tab("/")
-  tab.set_frame_rate(1)
-  playing.save_elsewhere(tab, house, splashes.map(entry => wakings.has(entry.year)), :reading)
-  expect tab.texts(css(".waking .record b")) == wakings.map(year => "{year}")
-  tab
-}
-
 test "the memoir is set beside the chronicle, with its mistakes pointed out" {
-  // These are 1946, 1962 and 1969: Edith and Harold, Edith and the piano, and Frances alone.
-  tab = memoir_after([0, 7, 10])
+  // These are Edith and Harold, Edith and the piano, and Frances alone.
+  tab = open_ending(7, [1946, 1962, 1969])
   expect tab.texts(css(".tally dd")) == ["3 of 12", "3 of 12", "1 of 4", "1"]
-  expect tab.texts(css(".waking .record b")) == ["1946", "1962", "1969"]
   expect tab.texts(css(".waking .memoir p"))[1]
     == "Wren looked at me, and then patted the big brown animal. It was allowed to stay."
   expect tab.texts(css(".swayed"))
@@ -41,9 +23,7 @@ test "the memoir is set beside the chronicle, with its mistakes pointed out" {
 }
 
 test "the page shows the mistakes that were caught, and who is owed to the moss" {
-  // These are 1946, 1952, 1969, 1975 and 2005.
-  tab = memoir_after([0, 3, 10, 13, 27])
-  expect tab.texts(css(".waking .record b")) == ["1946", "1952", "1969", "1975", "2005"]
+  tab = open_ending(7, [1946, 1952, 1969, 1975, 2005])
   expect tab.texts(css(".afterthought")) == ["I took Sprout for Wren, until 1975."]
   expect tab.texts(css(".closing .chronicle p")) == [
     "12 people lived in the house, and the moss saw 6. Wren was Edith, every time.",
@@ -59,7 +39,7 @@ test "a decision that the moss didn't sway is said to go the same way only for i
     (138, [1972, 1976], saw_the_doctor),
     (30, [1971, 1974], "Helen won a place at medical school, and took it."),
   )
-  tab = memoir_of(house, wakings)
+  tab = open_ending(house, wakings)
   expect tab.has_text(
     css(".record", showing: decision),
     "It would have gone the same way had the moss slept through this one splash.",
@@ -68,12 +48,12 @@ test "a decision that the moss didn't sway is said to go the same way only for i
 }
 
 test "Harold does see the doctor if the moss sleeps through that splash, and no line is under it" {
-  tab = memoir_of(138, [1972])
+  tab = open_ending(138, [1972])
   expect tab.texts(css(".record", showing: saw_the_doctor)) == ["1976 {saw_the_doctor}"]
 }
 
 test "someone who dies before that year's birthday is a year younger" {
-  tab = memoir_of(7, [1956, 2020])
+  tab = open_ending(7, [1956, 2020])
   expect tab.texts(css(".record p", showing: "aged"))
     == ["Harold died, aged 85.", "Edith died, aged 84.", "Martin died, aged 63."]
   expect tab.has_text(css(".household li", showing: "Martin"), "1956–2020")
@@ -83,7 +63,7 @@ test "someone who dies before that year's birthday is a year younger" {
 fn legacy_shown(tab: BrowserTab) -> List<Text> { tab.texts(css(".closing .chronicle p"))[1..] }
 
 test "a child who would never have been born is told apart from a namesake who would" {
-  expect legacy_shown(memoir_of(9821, [1997])) == [
+  expect legacy_shown(open_ending(9821, [1997])) == [
     "If the moss had never woken, Rowan, Freya and Zara would never have been born.",
     "Another Rowan would have been born in 2009, to Claire and Simon.",
     "Another Zara would have been born in 2007, to Claire and Simon.",
@@ -91,14 +71,14 @@ test "a child who would never have been born is told apart from a namesake who w
 }
 
 test "a namesake's father may be a namesake too" {
-  expect legacy_shown(memoir_of(2527, [2010])) == [
+  expect legacy_shown(open_ending(2527, [2010])) == [
     "If the moss had never woken, Finn, Ada and Zara would never have been born.",
     "Another Zara would have been born in 2021, to Nina and another Neil.",
   ]
 }
 
 test "a namesake's mother may be a namesake too" {
-  expect legacy_shown(memoir_of(3028, [1970])) == [
+  expect legacy_shown(open_ending(3028, [1970])) == [
     "If the moss had never woken, Jamie, Joanna, Eli, Imogen and Esme would never have been born.",
     "Another Joanna would have been born in 1976, to Maggie and Alan.",
     "Another Eli would have been born in 2007, to another Joanna and Daniel.",
@@ -108,20 +88,20 @@ test "a namesake's mother may be a namesake too" {
 }
 
 test "a namesake who would only have married in has no sentence" {
-  expect legacy_shown(memoir_of(9641, [1970])) == [
+  expect legacy_shown(open_ending(9641, [1970])) == [
     "If the moss had never woken, Becky, Ravi, Joanna, Theo, Ivy and Esme would never have been born.",
     "Another Theo would have been born in 2005, to Naomi and another Ravi.",
   ]
 }
 
 test "there's no sentence without a namesake, and no line if everyone would have been born" {
-  expect legacy_shown(memoir_of(42, [1997]))
+  expect legacy_shown(open_ending(42, [1997]))
     == ["If the moss had never woken, Sam and Maya would never have been born."]
-  expect legacy_shown(memoir_of(42, [1946])) == []
+  expect legacy_shown(open_ending(42, [1946])) == []
 }
 
 test "six namesakes fit on a phone" {
-  tab = memoir_of(4761, [1973])
+  tab = open_ending(4761, [1973])
   tab.resize(390, 800)
   sentences = legacy_shown(tab)[1..]
   expect sentences.size == 6
@@ -129,7 +109,7 @@ test "six namesakes fit on a phone" {
   expect sentences[5] == "Another Isaac would have been born in 2014, to another Nina and Ravi."
 
   // The book hides whatever spills out of it, so the page alone wouldn't show that.
-  test_tabs.wait(2s)
+  wait(2s)
   expect not tab.overflows_horizontally(css("html"))
   expect not tab.overflows_horizontally(css(".closing .chronicle"))
   book = tab.bounding_box(css(".book"))
@@ -143,21 +123,21 @@ test "six namesakes fit on a phone" {
 }
 
 test "a tab that finds another house's ending in the save shows that family in its pictures" {
-  tab = memoir_after([0])
+  tab = open_ending(7, [1946])
   keepsake = css(".memoir canvas")
   box = tab.bounding_box(keepsake)
   (x, y) = (0.36 * box.width, 0.354 * box.height)
 
   // This is the wife's forehead. Edith in house 7 is paler than Mabel in house 262.
-  test_tabs.wait(2s)
+  wait(2s)
   expect tab.color_at(keepsake, x, y).r == 239
-  playing.save_elsewhere(tab, 262, List.filled_by(45, i => i == 0), :reading)
-  test_tabs.wait(2s)
+  plant(tab, progress_in(262, [1946], :reading))
+  wait(2s)
   expect tab.color_at(keepsake, x, y).r == 217
 }
 
 test "a moss that never woke has a very short memoir" {
-  tab = memoir_after([])
+  tab = open_ending(7, [])
   expect tab.texts(css(".tally dd")) == ["0 of 12", "0 of 12", "0 of 0", "0"]
   expect tab.texts(css(".memoir p")) == [
     "I slept for 80 years. I don't suppose that I missed much.",
@@ -168,9 +148,9 @@ test "a moss that never woke has a very short memoir" {
 
 test "finding another sill asks first, and the memoir goes only if the player leaves" {
   set_time_limit(120s)
-  tab = memoir_of(42, [1997])
+  tab = open_ending(42, [1997])
   memoir = tab.texts(css(".book p"))
-  saved = tab.stored(:unsent, "moss")
+  saved = saved_text(tab)
   for is_by_key in [false, true] {
     tab.click("Find another sill")
     expect tab.is_visible("Leave this sill?")
@@ -179,7 +159,7 @@ test "finding another sill asks first, and the memoir goes only if the player le
     )
     if is_by_key { tab.press("escape") } else { tab.click("Stay") }
     expect not tab.is_visible("Leave this sill?")
-    expect tab.texts(css(".book p")) == memoir and tab.stored(:unsent, "moss") == saved
+    expect tab.texts(css(".book p")) == memoir and saved_text(tab) == saved
     tab.reload()
     expect tab.texts(css(".book p")) == memoir
   }
@@ -193,12 +173,12 @@ test "finding another sill asks first, and the memoir goes only if the player le
 
 test "a question about leaving a memoir doesn't throw away a game that was begun since" {
   set_time_limit(120s)
-  first = memoir_of(42, [1997])
-  second = open_tab("/")
+  first = open_ending(42, [1997])
+  second = open_page()
   first.click("Find another sill")
   second.click("Find another sill")
   second.click("Leave")
-  playing.begin(second)
+  begin_life(second)
   press(second, "Wake")
   first.click("Leave")
   first.reload()
@@ -206,7 +186,7 @@ test "a question about leaving a memoir doesn't throw away a game that was begun
     expect tab.is_visible("Awake, and green") and tab.is_visible("11 wakings left")
   }
 
-  progress = playing.saved_progress(first)
+  progress = saved_progress(first)
   expect progress?.house == 7 and progress?.answers == [true]
 }
 
@@ -224,37 +204,9 @@ test "a whole game: twelve wakings, a long last sleep, the memoir, and another s
   expect tab.is_visible("Settle on the sill")
 }
 
-data Game { house: House, wakings: List<Int> }
+const wakings_in_7 = [1946, 1962, 1969, 2004]
 
-const life_a = Game { house: 7, wakings: [1946, 1962, 1969, 2004] }
-
-const life_b = Game {
-  house: 42,
-  wakings: [1946, 1952, 1956, 1968, 1973, 1979, 1986, 1997, 2002, 2008, 2017, 2025],
-}
-
-// Saves the answers up to this year, as another tab might, and keeps the hunches so far.
-fn skip_to(tab: BrowserTab, game: Game, year: Int, step: Step) {
-  var progress = playing.saved_progress(tab) else Progress { house: game.house }
-  progress.answers = answers_in(game.house, game.wakings, until: year)
-  progress.step = step
-  tab.store(:unsent, "moss", json.encode(Saved { progress }))
-}
-
-// Each choice is a year, the moss's name for a face in that year, and an answer to "Who was this?".
-fn ending_after(game: Game, choices: [(Int, Str, Str)]) -> BrowserTab {
-  tab = open_tab("/")
-  tab.set_frame_rate(1)
-  tab.store(:unsent, "moss", "\{}")
-  for (year, name, answer) in choices {
-    skip_to(tab, game, year, :musing)
-    choose(tab, name, answer)
-  }
-
-  skip_to(tab, game, 2025, :feeling)
-  press(tab, "Read the memoir")
-  tab
-}
+const wakings_in_42 = [1946, 1952, 1956, 1968, 1973, 1979, 1986, 1997, 2002, 2008, 2017, 2025]
 
 // The chronicle's lines on who was who, under one waking.
 fn lines_under(tab: BrowserTab, year: Int) -> List<Text> {
@@ -268,7 +220,9 @@ fn lines_under(tab: BrowserTab, year: Int) -> List<Text> {
 fn score_shown(tab: BrowserTab) -> List<Text> { tab.texts(css(".tally .score > *")) }
 
 test "a right hunch is scored in the tally and the closing, and follows the moss's mistake" {
-  tab = ending_after(life_a, [(1969, "Wren", "Wren 1962"), (1969, "Wren", "Someone new")])
+  tab = open_ending(7, wakings_in_7, choices: [
+    (1969, "Wren", "Wren 1962"), (1969, "Wren", "Someone new"),
+  ])
   expect score_shown(tab) == ["You against the moss", "7 to 6"]
   expect tab.texts(css(".tally dd"))[2] == "1 of 7"
   expect tab.texts(css(".closing .chronicle p"))[1]
@@ -280,7 +234,7 @@ test "a right hunch is scored in the tally and the closing, and follows the moss
 }
 
 test "wrong hunches cost faces, and are told in the room's order and not as they were made" {
-  tab = ending_after(life_a, [
+  tab = open_ending(7, wakings_in_7, choices: [
     (1969, "Wren", "Someone new"), (2004, "Conker", "Someone new"), (2004, "Wren", "Wren 1969"),
   ])
   expect score_shown(tab)[1] == "5 to 6"
@@ -293,8 +247,8 @@ test "wrong hunches cost faces, and are told in the room's order and not as they
 }
 
 test "a hunch that was withdrawn leaves the ending as it would have been" {
-  plain = ending_after(life_a, []).screen()
-  tab = ending_after(life_a, [
+  plain = open_ending(7, wakings_in_7).screen()
+  tab = open_ending(7, wakings_in_7, choices: [
     (2004, "Wren", "Wren 1969"),
     (2004, "Wren", "Go along with the moss"),
   ])
@@ -303,14 +257,14 @@ test "a hunch that was withdrawn leaves the ending as it would have been" {
 
 test "a player can place every face, and the memoir is none the wiser" {
   set_time_limit(120s)
-  plain = ending_after(life_b, [])
+  plain = open_ending(42, wakings_in_42)
   unchanged = css(".memoir p, .record p:not(.remark), .household li, .tally div:not(.score)")
   words = plain.texts(unchanged)
 
   // Maya was met twice, but that goes unsaid without a hunch.
   expect plain.count(css(".remark")) == 0
   plain.close()
-  tab = ending_after(life_b, [
+  tab = open_ending(42, wakings_in_42, choices: [
     (1973, "Soot", "Spore 1952"),
     (1986, "Soot", "Someone new"),
     (2002, "Spore", "Someone new"),
@@ -335,7 +289,7 @@ test "a player can place every face, and the memoir is none the wiser" {
 }
 
 test "a player can do worse than the moss" {
-  tab = ending_after(life_b, [
+  tab = open_ending(42, wakings_in_42, choices: [
     (1973, "Soot", "Someone new"), (1979, "Wren", "Teasel 1968"), (2008, "Sorrel", "Someone new"),
   ])
   expect score_shown(tab)[1] == "16 to 18"
@@ -347,7 +301,7 @@ test "a player can do worse than the moss" {
 }
 
 test "someone whose old face the moss has renamed wasn't met twice" {
-  tab = ending_after(life_b, [(1997, "Teasel", "Someone new")])
+  tab = open_ending(42, wakings_in_42, choices: [(1997, "Teasel", "Someone new")])
   expect score_shown(tab)[1] == "18 to 18"
   expect lines_under(tab, 1997) == ["You were right: Gemma was someone new."]
   expect tab.texts(css(".met_twice")) == ["This “Nutmeg” was Maya, first seen in 2002."]
@@ -356,13 +310,13 @@ test "someone whose old face the moss has renamed wasn't met twice" {
 test "a crowded life, with a hunch about every face, fits a small phone to the end" {
   set_time_limit(120s)
   wakings: List<Int> = [1947, 1953, 1962, 1975, 1977, 1979, 1999, 2003, 2004, 2006, 2015, 2025]
-  tab = playing.musing_after(1127, wakings)
+  tab = open_musing(1127, wakings)
   tab.resize(320, 568)
-  var progress = playing.saved_progress(tab) else panic("nothing is saved")
+  var progress = saved_progress(tab) else panic("nothing is saved")
 
   // The first waking has three faces.
   for face in 3..52 { progress.hunches[face] = :someone_new }
-  tab.store(:unsent, "moss", json.encode(Saved { progress }))
+  plant(tab, progress)
   tab.click(css(".musings li:first-child .ask"))
   expect tab.bounding_boxes(css(".who canvas")).all(box => box.width >= 72.0)
   expect not tab.overflows_horizontally(css("html, .who, .answers, .answers button"))

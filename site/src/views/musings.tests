@@ -1,5 +1,5 @@
 import test_tabs { BrowserTab, css }
-import ../playing { choose, muse_in, musing_after, press, settle_in }
+import ../playing { choose, know_better, muse_in, open_musing, press, settle_in, sleep_until }
 
 with test_tabs
 
@@ -53,7 +53,7 @@ fn marked(tab: BrowserTab) -> List<Text> {
 }
 
 test "a face has a mark for as long as it has a hunch" {
-  tab = musing_after(7, [1946, 1962, 1969, 2004])
+  tab = open_musing(7, [1946, 1962, 1969, 2004])
   choose(tab, "Wren", "Wren 1969")
   expect marked(tab) == ["Wren 2004"]
   choose(tab, "Wren", "Go along with the moss")
@@ -62,10 +62,10 @@ test "a face has a mark for as long as it has a hunch" {
 
 test "a mark follows its face when the moss renames it, and a second thought has no button" {
   set_time_limit(120s)
-  tab = musing_after(42, [1946, 1952, 1956, 1968, 1973, 1979, 1986, 1997])
+  tab = open_musing(42, [1946, 1952, 1956, 1968, 1973, 1979, 1986, 1997])
   choose(tab, "Teasel", "Someone new")
   press(tab, "Curl up and sleep")
-  playing.sleep_until(tab, 2002)
+  sleep_until(tab, 2002)
   press(tab, "Wake")
   expect marked(tab) == ["Teasel 1997"]
   press(tab, "Who were they?")
@@ -74,6 +74,6 @@ test "a mark follows its face when the moss renames it, and a second thought has
   expect tab.count(css(".corrected button, .hunch")) == 0
 
   // An old face is offered under the name that it has now.
-  tab.click(playing.know_better(tab, "Sorrel"))
+  tab.click(know_better(tab, "Sorrel"))
   expect tab.texts(css(".old-faces button")).last() == "Sorrel 1997"
 }

@@ -1,7 +1,9 @@
-import json
-import test_tabs { BoundingBox, BrowserTab, css, open_tab, role, wait }
-import ../rules/samples { answers_in }
-import ../playing { answer, choose, know_better, muse_in, musing_after, press, settle_in, when }
+import test_tabs { BoundingBox, BrowserTab, css, role, wait }
+import ../playing {
+  answer, begin_life, choose, know_better, muse_in, open_musing, open_page, plant, press,
+  saved_progress, saved_text, settle_in, start_over, when,
+}
+import ../rules/samples { progress_in }
 
 with test_tabs
 
@@ -19,7 +21,7 @@ test "there's nothing to know better until the second waking" {
 }
 
 test "a hunch can be changed, and is still there after a reload" {
-  tab = musing_after(7, [1946, 1962, 1969])
+  tab = open_musing(7, [1946, 1962, 1969])
   tab.click("I know better")
   expect tab.texts(css(".answers button"))
     == ["Someone new", "Wren 1946", "Conker 1946", "Wren 1962", "Go along with the moss"]
@@ -44,7 +46,7 @@ fn disabled_for(tab: BrowserTab, name: Str) -> List<Text> {
 }
 
 test "an old face that's chosen is disabled for the rest of the room, until it's withdrawn" {
-  tab = musing_after(7, [1946, 1962, 1969, 2004])
+  tab = open_musing(7, [1946, 1962, 1969, 2004])
 
   // Conker is the photograph.
   choose(tab, "Conker", "Someone new")
@@ -57,19 +59,19 @@ test "an old face that's chosen is disabled for the rest of the room, until it's
 }
 
 test "Escape and the close button change nothing" {
-  tab = musing_after(7, [1946, 1962, 1969])
+  tab = open_musing(7, [1946, 1962, 1969])
   choose(tab, "Wren", "Wren 1946")
-  saved = tab.stored(:unsent, "moss")
+  saved = saved_text(tab)
   for is_by_key in [false, true] {
     tab.click("I know better")
     expect is_asking(tab) and tab.texts(css(".answers [aria-current=true]")) == ["Wren 1946"]
     if is_by_key { tab.press("escape") } else { tab.click("Close") }
-    expect not is_asking(tab) and tab.stored(:unsent, "moss") == saved
+    expect not is_asking(tab) and saved_text(tab) == saved
   }
 }
 
 test "a hunch can be made by keyboard alone" {
-  tab = musing_after(7, [1946, 1962, 1969])
+  tab = open_musing(7, [1946, 1962, 1969])
   wait(2s)
   expect tab.is_focused(css("#panel"))
   for key in ["tab", "enter", "tab", "tab", "tab", "enter"] { tab.press(key) }
@@ -86,7 +88,7 @@ fn is_in_view(tab: BrowserTab, target: Str) -> Bool {
 
 test "on a phone the face in question stays in view, and N waits until the question is closed" {
   set_time_limit(120s)
-  tab = musing_after(8995, [1948, 1950, 1953, 1958, 1976, 1977, 1978, 1979, 1987, 1996, 1998, 2005])
+  tab = open_musing(8995, [1948, 1950, 1953, 1958, 1976, 1977, 1978, 1979, 1987, 1996, 1998, 2005])
   tab.resize(390, 800)
   tab.click(know_better(tab, "Sloe"))
   wait(2s)
@@ -123,7 +125,7 @@ fn double_click_over(tab: BrowserTab, target: Str, other: BoundingBox) {
 }
 
 test "a double click neither answers the question as it opens, nor goes on as it closes" {
-  tab = musing_after(7, [1946, 1962, 1969])
+  tab = open_musing(7, [1946, 1962, 1969])
   tab.resize(390, 800)
   tab.click("I know better")
   wait(2s)
@@ -139,16 +141,10 @@ test "a double click neither answers the question as it opens, nor goes on as it
   expect not is_asking(tab) and when(tab) == "Drying out"
 }
 
-fn second_tab() -> BrowserTab {
-  tab = open_tab("/")
-  tab.set_frame_rate(1)
-  tab
-}
-
 test "a question that's open in one tab makes no hunch once another tab has gone on" {
   set_time_limit(120s)
-  first = musing_after(7, [1946, 1962, 1969])
-  second = second_tab()
+  first = open_musing(7, [1946, 1962, 1969])
+  second = open_page()
   first.click("I know better")
   first.focus(answer("Someone new"))
   press(second, "Curl up and sleep")
@@ -156,22 +152,17 @@ test "a question that's open in one tab makes no hunch once another tab has gone
   for key in ["enter", "space"] { first.press(key) }
   muse_in(second, 2004)
   expect when(first) == "Drying out" and not is_asking(first)
-  expect playing.saved_progress(first).map(it => it.hunches.size) == 0
+  expect saved_progress(first).map(it => it.hunches.size) == 0
 }
 
 test "a question closes if the save jumps to another waking, or another house" {
   set_time_limit(120s)
-  tab = musing_after(7, [1946, 1962, 1969])
+  tab = open_musing(7, [1946, 1962, 1969])
   jumps: List<(Int, List<Int>)> = [(7, [1946, 1962, 1969, 2004]), (42, [1946, 1952]), (7, [1946])]
   for (house, wakings) in jumps {
     tab.click(css(".musings li:first-child .ask"))
     expect is_asking(tab)
-    playing.save_elsewhere(
-      tab,
-      house,
-      answers_in(house, wakings, until: wakings[wakings.size - 1]),
-      :musing,
-    )
+    plant(tab, progress_in(house, wakings, :musing))
     wait(1s)
     expect when(tab) == "Drying out" and not is_asking(tab)
   }
@@ -179,8 +170,8 @@ test "a question closes if the save jumps to another waking, or another house" {
 
 test "two tabs with a question open can't both choose one old face" {
   set_time_limit(120s)
-  first = musing_after(7, [1946, 1962, 1969, 2004])
-  second = second_tab()
+  first = open_musing(7, [1946, 1962, 1969, 2004])
+  second = open_page()
   first.click(know_better(first, "Barley"))
   first.focus(answer("Wren 1969"))
   choose(second, "Wren", "Wren 1969")
@@ -197,11 +188,10 @@ test "two tabs with a question open can't both choose one old face" {
 
 test "hunches are erased with their life" {
   set_time_limit(180s)
-  tab = musing_after(7, [1946, 1962, 1969])
+  tab = open_musing(7, [1946, 1962, 1969])
   choose(tab, "Wren", "Someone new")
-  tab.click("Start over")
-  press(tab, "Leave")
-  playing.begin(tab)
+  start_over(tab)
+  begin_life(tab)
   for year in [1946, 1962] {
     muse_in(tab, year)
     press(tab, "Curl up and sleep")
@@ -212,7 +202,7 @@ test "hunches are erased with their life" {
 }
 
 test "a hunch can be made when nothing can be saved" {
-  tab = musing_after(7, [1946, 1962, 1969])
+  tab = open_musing(7, [1946, 1962, 1969])
   tab.set_storage_full(true)
   choose(tab, "Wren", "Wren 1946")
   choose(tab, "Wren", "Someone new")
@@ -222,20 +212,20 @@ test "a hunch can be made when nothing can be saved" {
 }
 
 test "a save's hunches about faces that never were are left out" {
-  tab = musing_after(7, [1946, 1962, 1969, 2004])
-  var progress = playing.saved_progress(tab) else panic("nothing is saved")
+  tab = open_musing(7, [1946, 1962, 1969, 2004])
+  var progress = saved_progress(tab) else panic("nothing is saved")
   for (face, other) in [(-1, 0), (0, 1), (4, 99), (5, 4), (6, 1), (99, 0)] {
     progress.hunches[face] = :same_as(other)
   }
 
-  tab.store(:unsent, "moss", json.encode(Saved { progress }))
+  plant(tab, progress)
   tab.reload()
   expect hunches_shown(tab) == ["Your hunch: seen in 1946."] and tab.count(css(".mark")) == 1
 }
 
 // Every screen from a hunch about Wren in 2004 to the last one before the memoir.
 fn screens_after(text: Str) -> List<Text> {
-  tab = musing_after(7, [1946, 1962, 1969, 2004])
+  tab = open_musing(7, [1946, 1962, 1969, 2004])
   choose(tab, "Wren", text)
 
   // The chosen portrait is all that may differ.
@@ -265,7 +255,7 @@ test "until the memoir, a right hunch and a wrong one look alike" {
 
 test "no run of clicks, keys and reloads among the hunches makes the page panic" {
   set_time_limit(120s)
-  tab = musing_after(7, [1946, 1962, 1969, 2004])
+  tab = open_musing(7, [1946, 1962, 1969, 2004])
   tab.click(know_better(tab, "Wren"))
   tab.run_random_steps(40)
   expect tab.is_visible("The Moss on the Sill")

@@ -1,31 +1,14 @@
-import json
-import test_tabs { BrowserTab, css, open_tab }
-import ../playing { choose, press, save_elsewhere, saved_progress }
-import ../rules/progress { Progress, Saved }
-import ../rules/samples { answers_in }
+import test_tabs { BrowserTab, css }
+import ../playing { open_ending, plant, press }
+import ../rules/samples { progress_in }
 
 with test_tabs
 
 const refusal = "This browser wouldn't copy it. Select the link instead."
 
-fn ending_at(address: Str, house: Int) -> BrowserTab {
-  tab = open_tab(address)
-  tab.set_frame_rate(1)
-  save_elsewhere(tab, house, answers_in(house, []), :reading)
-  tab
-}
-
 test "the ending's link names the house, and is the same whatever happened there" {
   set_time_limit(120s)
-  tab = open_tab("/")
-  tab.set_frame_rate(1)
-  wakings = [1946, 1952, 1973]
-  save_elsewhere(tab, 42, answers_in(42, wakings, until: 1973), :musing)
-  choose(tab, "Soot", "Someone new")
-  progress = saved_progress(tab) else panic("the hunch was saved")
-  finished = Progress { ..progress, answers: answers_in(42, wakings), step: :feeling }
-  tab.store(:unsent, "moss", json.encode(Saved { progress: finished }))
-  press(tab, "Read the memoir")
+  tab = open_ending(42, [1946, 1952, 1973], choices: [(1973, "Soot", "Someone new")])
   expect tab.is_visible("You against the moss") and tab.count(css(".waking")) == 3
 
   shown: List<Text> = [
@@ -40,14 +23,14 @@ test "the ending's link names the house, and is the same whatever happened there
 
   tab.click("Find another sill")
   press(tab, "Leave")
-  save_elsewhere(tab, 42, answers_in(42, []), :reading)
+  plant(tab, progress_in(42, [], :reading))
   expect tab.texts(css(".ending footer p:not([role])")) == shown
   expect tab.count(css(".waking")) == 0 and not tab.is_visible("Copied.")
 }
 
 test "a long address keeps its path, loses its query and fragment, and fits a phone" {
   path = "/{"themossonthesill".repeat(7)}.html"
-  tab = ending_at("{path}?from=mail#top", 42)
+  tab = open_ending(42, [], address: "{path}?from=mail#top")
   tab.resize(390, 800)
   expect tab.texts(css(".address")) == ["https://page.test{path}?house=42"]
   expect_it_fits(tab)
@@ -61,7 +44,7 @@ Refusing is Copier {
 
 test "a browser that won't copy says so, and the link can be read on a phone"
     with Copier = Refusing {} {
-  tab = ending_at("/", 42)
+  tab = open_ending(42, [])
   tab.resize(390, 800)
   press(tab, "Copy the link")
   expect tab.is_visible(refusal) and not tab.is_visible("Copied.")
@@ -77,10 +60,10 @@ fn expect_it_fits(tab: BrowserTab) {
 }
 
 test "\"Copied.\" goes when another tab's ending brings another link" {
-  tab = ending_at("/", 42)
+  tab = open_ending(42, [])
   press(tab, "Copy the link")
   expect tab.is_visible("Copied.")
-  save_elsewhere(tab, 7, answers_in(7, []), :reading)
+  plant(tab, progress_in(7, [], :reading))
   expect tab.texts(css(".address")) == ["https://page.test/?house=7"]
   expect not tab.is_visible("Copied.")
 }

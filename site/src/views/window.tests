@@ -1,12 +1,15 @@
-import test_tabs { BrowserTab, css }
-import ../playing { press, settle_in }
+import test_tabs { BrowserTab, css, wait }
+import ../playing {
+  begin_life, color_at, muse_in, open_page, plant, press, settle_in, sleep_until, wake_through,
+}
+import ../rules/samples { progress_in }
 
 with test_tabs
 
 // How much more green than red there is, over a few points of the picture around this one.
 fn greenness(tab: BrowserTab, x: F64, y: F64) -> Int {
   [-12.0, -6.0, 0.0, 6.0, 12.0].sum(offset => {
-    (red, green, _) = playing.color_at(tab, x + offset, y)
+    (red, green, _) = color_at(tab, x + offset, y)
     green - red
   })
 }
@@ -20,26 +23,26 @@ test "the moss is brown while it sleeps, and green when it wakes" {
 
 test "each name hangs over the head that it belongs to" {
   tab = settle_in()
-  playing.muse_in(tab, 1946)
+  muse_in(tab, 1946)
   expect tab.texts(css(".tag")) == ["Wren", "Conker"]
   picture = tab.bounding_box(css("#picture"))
   middles = tab.bounding_boxes(css(".tag"))
     .map(tag => (tag.x + tag.width / 2.0 - picture.x) * 960.0 / picture.width)
 
   // Edith is much paler than Harold, so the forehead under each tag shows who is standing there.
-  reds = middles.map(x => playing.color_at(tab, x, 222.0).0)
+  reds = middles.map(x => color_at(tab, x, 222.0).0)
   expect reds[0] > 225 and 160 < reds[1] < 195
 }
 
 test "a piano that the moss saved is still there years later, and one that was sold is gone" {
   set_time_limit(120s)
   for is_saved in [true, false] {
-    tab = test_tabs.open_tab("/", browser: "{is_saved}")
-    playing.begin(tab)
-    playing.sleep_until(tab, 1962)
-    if is_saved { playing.wake_through(tab) } else { press(tab, "Sleep on") }
+    tab = open_page(browser: "{is_saved}")
+    begin_life(tab)
+    sleep_until(tab, 1962)
+    if is_saved { wake_through(tab) } else { press(tab, "Sleep on") }
     press(tab, "Wake")
-    (red, _, _) = playing.color_at(tab, 120.0, 300.0)
+    (red, _, _) = color_at(tab, 120.0, 300.0)
     expect (red < 110) == is_saved
     tab.close()
   }
@@ -49,10 +52,11 @@ test "the picture is of the latest waking" {
   tab = settle_in()
 
   // In 1946 there's wallpaper between Edith and Harold. In 1949 her pink forehead is there.
-  for (answers, is_face) in [([true][..], false), ([true, false, true][..], true)] {
-    playing.restore(tab, answers, :watching)
-    test_tabs.wait(4s)
-    (red, green, _) = playing.color_at(tab, 490.0, 222.0)
+  for (wakings, is_face) in [([1946][..], false), ([1946, 1949][..], true)] {
+    plant(tab, progress_in(7, wakings, :watching))
+    tab.reload()
+    wait(4s)
+    (red, green, _) = color_at(tab, 490.0, 222.0)
     expect (red - green > 30) == is_face
   }
 }
