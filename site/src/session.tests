@@ -5,6 +5,7 @@ import ./playing {
   start_over, when,
 }
 import ./rules/progress { Step }
+import ./rules/samples { most_splashes }
 
 with test_tabs
 
@@ -146,7 +147,7 @@ test "when the save jumps to another house, each screen looks as it would after 
   set_time_limit(180s)
   tab = open_page()
   for step in Step.all {
-    answers = List.filled_by(if step == :reading { 45 } else { 1 }, i => i == 0)
+    answers = List.filled_by(if step == :reading { most_splashes } else { 1 }, i => i == 0)
     plant(tab, Progress { house: 7, answers, step })
     tab.reload()
     before = appearance(tab)

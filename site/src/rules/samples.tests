@@ -2,7 +2,7 @@
 import random
 import ./face { Age, Features, Look }
 import ./family { Family }
-import ./life { Life }
+import ./life { Life, replay }
 import ./progress { House, Progress, Step }
 
 pub const mother = Look {
@@ -53,12 +53,18 @@ pub fn progress_in(house: Int, wakings: [Int], step: Step) -> Progress {
   Progress { house: House(house), answers, step }
 }
 
-// An answer for every splash that a house could have. Generated Bools would nearly always spend the
-// twelve wakings early, so some of these players are sparing, and still awake in 2025.
+// A year has one splash at most, so this many answers see any house through to the end.
+pub const most_splashes = 80
+
+// The life of a player who sleeps through every splash.
+pub fn never_woken(house: Int) -> Life { replay(house, [false; most_splashes]) }
+
+// An answer for every splash. Generated Bools would nearly always spend the twelve wakings early,
+// so some of these players are sparing, and still awake in 2025.
 pub fn drawn_answers(seed: Int) -> List<Bool> {
   var dice = random.new(seed)
   eagerness = 0.1 + 0.5 * dice.float()
-  List.filled_by(80, _ => dice.chance(eagerness))
+  List.filled_by(most_splashes, _ => dice.chance(eagerness))
 }
 
 // Each person's birth, face and parents, with the parents read from the scene of the birth.

@@ -2,12 +2,12 @@
 // and by playing the same house again with other answers.
 import ./life { replay }
 import ./progress { House }
-import ./samples { drawn_answers, lineages, played_in }
+import ./samples { drawn_answers, lineages, never_woken, played_in }
 
 fn audit_births(life: Life) {
   family = life.family
   owed = owed_to_the_moss(life)
-  (here, without) = (lineages(family), lineages(replay(life.house, [false; 80]).family))
+  (here, without) = (lineages(family), lineages(never_woken(life.house).family))
   births = family.chronicle.filter(entry => entry.event == :birth)
   expect owed
     == births.filter(it => not without.has(here[it.cast[1]])).map(it => family.people[it.cast[1]])

@@ -1,5 +1,5 @@
 import ../rules/life { replay }
-import ../rules/samples { house_seven, played_in }
+import ../rules/samples { house_seven, most_splashes, played_in }
 
 fn passage_of(life: Life, year: Int) -> Passage {
   passages(life).first_where(passage => passage.from == year) else panic("no such passage")
@@ -72,7 +72,7 @@ test "a yes to one suitor means children who wouldn't have been born" {
 
 test "every event is in the chronicle once, and no real name is in the memoir" (
   house: u16,
-  answers: [Bool; 45],
+  answers: [Bool; most_splashes],
 ) {
   life = replay(house, answers)
   all = passages(life)

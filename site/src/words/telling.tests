@@ -1,12 +1,12 @@
 import ../rules/life { Life, replay }
 import ../rules/person { Id }
 import ../rules/progress { House }
-import ../rules/samples { drawn_answers }
+import ../rules/samples { drawn_answers, most_splashes, never_woken }
 import ./script { Season }
 
 test "every event has a script whose speakers are in the room, and old enough to talk" (
   house: u16,
-  answers: [Bool; 45],
+  answers: [Bool; most_splashes],
 ) {
   family = replay(house, answers).family
   for entry in family.chronicle.filter(entry => entry.event != :quiet) {
@@ -40,7 +40,7 @@ test "a swayed decision remembers what would have happened" {
 test "someone who had left home isn't mourned as if their chair were still warm" {
   var distant = 0
   for house in 1..=100 {
-    family = replay(house, [false; 45]).family
+    family = never_woken(house).family
     for entry in family.chronicle {
       :death(id) = entry.event else continue
       is_distant = true_script(family, entry).chronicle.starts_with("Word came")
@@ -56,7 +56,7 @@ test "someone who had left home isn't mourned as if their chair were still warm"
 }
 
 fn unwatched_script(house: Int, year: Int) -> Script {
-  family = replay(house, [false; 80]).family
+  family = never_woken(house).family
   true_script(family, family.entry(year))
 }
 

@@ -8,7 +8,7 @@ import ../rules/hunches { Hunch, Hunches }
 import ../rules/life { Life, replay }
 import ../rules/person { Id }
 import ../rules/progress { House }
-import ../rules/samples { drawn_answers, lineages }
+import ../rules/samples { drawn_answers, lineages, most_splashes, never_woken }
 import ../rules/verdict
 import ./household { generations }
 import ./memoir { last_words, legacy, namesake_sentences, passages }
@@ -203,7 +203,9 @@ test "the ending is right about who was who" (house: House, seed: u32) {
 }
 
 test "it's right for a moss that woke only once or twice" (house: House, first: u8, second: u8) {
-  audit_names(witnessed(house, List.filled_by(80, i => i == first % 35 or i == second % 35)))
+  audit_names(
+    witnessed(house, List.filled_by(most_splashes, i => i == first % 35 or i == second % 35))
+  )
 }
 
 test "it's right in 500 houses, which between them have every kind of mistake" {
@@ -302,7 +304,7 @@ const words_for_one_splash: List<Text> = ["Had it slept", "A glimpse of green", 
 test "whatever a remark says would have happened is found by playing as its words say" {
   for house in 1..=200 {
     answers = drawn_answers(house)
-    (life, asleep) = (replay(house, answers), replay(house, [false; 80]))
+    (life, asleep) = (replay(house, answers), never_woken(house))
     for record in passages(life).flat_map(passage => passage.records) {
       remark = record.influence else continue
 
@@ -324,7 +326,7 @@ test "whatever a remark says would have happened is found by playing as its word
 // Sleeps through the house, and listens at each birth for a name from the ending's line. Returns
 // each kind of case that came up.
 fn audit_namesakes(life: Life) -> List<Text> {
-  (here, there) = (life.family, replay(life.house, [false; 80]).family)
+  (here, there) = (life.family, never_woken(life.house).family)
   (ours, theirs) = (lineages(here), lineages(there))
   var sentences = List<Text>(), kinds = List<Text>()
   for owed in verdict.owed_to_the_moss(life) {
