@@ -131,3 +131,17 @@ pub fn open_ending(
   expect tab.texts(css(".waking .record b")) == wakings.map(year => "{year}")
   tab
 }
+
+// A killed browser may lose what's in any area but :unsent. test/killed_browser.mjs really kills
+// one.
+pub fn expect_it_outlasts_a_crash(tab: BrowserTab) {
+  parts = css("header, #panel, .acquaintances")
+  shown = tab.texts(parts)
+  for area in [TabStorageArea.local, :session, :device, :tab] {
+    for key in tab.stored_keys(area) { tab.store(area, key, none, is_heard: false) }
+  }
+
+  tab.reload()
+  wait(5s)
+  expect tab.texts(parts) == shown
+}

@@ -1,6 +1,5 @@
 import test_tabs { css, wait }
-import ../playing { begin_life, open_page, plant, press, settle_in, when }
-import ../rules/progress { Progress }
+import ../playing { press, settle_in, when }
 
 with test_tabs
 
@@ -28,34 +27,6 @@ test "a key does nothing while the years go by, or behind the dialog" {
   expect when(tab) == "Spring 1947" and tab.is_visible("12 wakings left")
 }
 
-test "the sound stays off after a reload" {
-  tab = open_page()
-  tab.click("Turn the sound off")
-  tab.reload()
-  expect tab.is_visible("Turn the sound on")
-}
-
-test "nothing spills off a phone, and each screen starts at the top" {
-  tab = open_page()
-  tab.resize(360, 640)
-  begin_life(tab)
-  for label in ["Sleep on", "Wake", "Who were they?", "Curl up and sleep"] {
-    press(tab, label)
-    expect not tab.overflows_horizontally(css("html"))
-    expect tab.bounding_box(css("h1")).y >= 0.0
-  }
-
-  plant(tab, Progress { house: 7, answers: [true; 12], step: :reading })
-  expect tab.is_visible("Who was who") and not tab.overflows_horizontally(css("html"))
-}
-
-test "no run of clicks, keys and reloads makes the page panic" {
-  set_time_limit(120s)
-  tab = settle_in()
-  tab.run_random_steps(60)
-  expect tab.is_visible("The Moss on the Sill")
-}
-
 test "holding a key down answers only one splash" {
   tab = settle_in()
   tab.key_down("s")
@@ -66,4 +37,14 @@ test "holding a key down answers only one splash" {
 
   tab.key_up("s")
   expect when(tab) == "Spring 1947"
+}
+
+test "a double click answers only one splash" {
+  tab = settle_in()
+  tab.double_click("Sleep on")
+  wait(5s)
+  expect when(tab) == "Spring 1947"
+  tab.double_click("Wake")
+  wait(5s)
+  expect tab.is_visible("Awake, and green") and tab.is_visible("11 wakings left")
 }

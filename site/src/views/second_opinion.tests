@@ -58,7 +58,7 @@ test "an old face that's chosen is disabled for the rest of the room, until it's
   expect disabled_for(tab, "Barley") == [] and hunches_shown(tab) == ["Your hunch: someone new."]
 }
 
-test "Escape and the close button change nothing" {
+test "closing \"Who was this?\" by Escape or its button changes no hunch" {
   tab = open_musing(7, [1946, 1962, 1969])
   choose(tab, "Wren", "Wren 1946")
   saved = saved_text(tab)
