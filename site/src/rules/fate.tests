@@ -184,7 +184,7 @@ fn audit_every_nudging(house: Int) -> Int {
 
 // In house 2138, the sale and three other deaths can keep one death waiting until the years run
 // out.
-test "these houses hang together under every set of nudges" {
+test "houses 7, 9, 13 and 2138 hang together under every set of nudges" {
   expect [7, 9, 13, 2138].map(audit_every_nudging) == [64, 16, 60, 96]
 }
 

@@ -21,13 +21,13 @@ test "a grown daughter is taken for her mother, though the moss knew her as a ch
   expect guesses(after([[mother, aged(daughter, :child)], [daughter]])) == [0, 1, 0]
 }
 
-test "the mistake is kept while they're only seen apart" {
+test "a daughter stays mistaken for her mother while they're only seen apart" {
   memory = after([[mother], [daughter], [aged(mother, :old)], [daughter, stranger]])
   expect guesses(memory) == [0, 0, 0, 0, 1]
   expect memory.sightings.all(s => s.corrections.is_empty())
 }
 
-test "seeing them together corrects it, and the mother keeps her name" {
+test "seeing mother and daughter together corrects the mistake, and the mother keeps her name" {
   for pair in [[daughter, aged(mother, :old)], [aged(mother, :old), daughter]] {
     memory = after([[mother], [daughter], copy pair[..]])
     expect memory.seen_as(0).map(s => s.look) == [mother, aged(mother, :old)]

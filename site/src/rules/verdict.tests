@@ -32,7 +32,7 @@ test "those who would never have been born are just those whom a sleeping moss's
   expect with_a_legacy >= 100
 }
 
-test "that holds in any house, for a moss that sways all that it can or just some" (
+test "who would never have been born is right in any house, however many the moss sways" (
   house: House,
   seed: u32,
 ) {

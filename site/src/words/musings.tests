@@ -5,7 +5,7 @@ fn thoughts(wakings: [Int]) -> List<Text> {
   musings(house_seven(wakings)).map(musing => "{musing.name}: {musing.thought}")
 }
 
-test "the first faces are all new" {
+test "the moss thinks every face of its first waking new" {
   expect thoughts([]) == []
   expect thoughts([1946]) == [
     "Wren: Someone new, with curly chestnut hair, blue eyes and a broad nose.",
@@ -18,7 +18,7 @@ test "Frances is taken for her mother, who seems not to have aged" {
     == ["Wren: 23 years, and hardly a day older. The same blue eyes and broad nose."]
 }
 
-test "when they're seen together, the moss says which sighting it got wrong" {
+test "seeing mother and daughter together, the moss says which sighting it got wrong" {
   expect thoughts([1946, 1952, 1969, 1975]).last()
     == "Sprout: Now that I see them together, the one in 1969 can't have been Wren. It was Sprout."
   expect not thoughts([1946, 1952, 1969, 1975, 1991]).any(thought => thought.contains("1969"))
@@ -30,7 +30,7 @@ test "the moss doesn't disown a face that's just like the one that it named" {
   expect musings(life).map(musing => musing.conclusion) == [:recognized, :recognized]
 }
 
-test "one baby does for all of them" {
+test "the moss takes every baby for the first that it saw" {
   expect thoughts([1947, 1975])
     .has("Spore: 28 years on, and no bigger. Some of us are slow growers.")
 }
@@ -54,7 +54,7 @@ test "a face is shown beside the one that it resembles, and not just the last wi
     == "54 years, and hardly a day older. The same straight black hair and freckles."
 }
 
-test "that may be a face which the same waking then gives another name" {
+test "a face may be shown beside one that the same waking then gives another name" {
   all = musings(played_in(3777, [1970, 1974, 1981, 1983, 1986, 1992, 1996]))
   disowned = all.filter(it => it.conclusion == :corrected).map(it => it.face)
   expect all.any(
@@ -144,6 +144,6 @@ test "every thought is true of the faces beside it" (house: House, seed: u32) {
   audit_musings(house, drawn_answers(seed))
 }
 
-test "they're true in 1000 houses" {
+test "every thought in 1000 houses is true of the faces beside it" {
   for house in 1..=1000 { audit_musings(house, drawn_answers(house)) }
 }

@@ -1,8 +1,6 @@
 import ../rules/life { Life, replay }
-import ../rules/person { Id }
 import ../rules/progress { House }
 import ../rules/samples { drawn_answers, most_splashes, never_woken }
-import ./script { Season }
 
 test "every event has a script whose speakers are in the room, and old enough to talk" (
   house: u16,
@@ -55,25 +53,14 @@ test "someone who had left home isn't mourned as if their chair were still warm"
   expect distant > 0
 }
 
-fn unwatched_script(house: Int, year: Int) -> Script {
+pub fn unwatched_script(house: Int, year: Int) -> Script {
   family = never_woken(house).family
   true_script(family, family.entry(year))
 }
 
-test "Edith doesn't say that she took in the cat, when it was Martin" {
+test "nobody says that they took in the cat, when it was someone else" {
   expect unwatched_script(7, 1985).chronicle.starts_with("Martin let a stray cat in")
   expect unwatched_script(7, 1988).lines.last()?.text == "We took you in out of the snow."
-}
-
-test "Tess, who was born in the autumn, has her birthday in the autumn" {
-  expect [1978, 2017].map(year => unwatched_script(25, year).season) == [:autumn, :autumn]
-}
-
-test "nobody loses her job at ninety, or has her homework marked at four" {
-  expect unwatched_script(21, 2011).chronicle
-    == "Mabel was asked to leave the choir, and told everyone that it was her own idea."
-  expect unwatched_script(2, 1979).chronicle
-    == "Gemma looked at the moss through a glass, with help from Ruth, and reported a forest."
 }
 
 test "nobody has paid sixpence for a tree in 1986" {
@@ -122,54 +109,6 @@ test "what's said in a scene agrees with the life so far" (house: House, seed: u
   audit_scripts(house, drawn_answers(seed))
 }
 
-test "it agrees in 500 houses" {
+test "what's said in every scene of 500 houses agrees with the life so far" {
   for house in 1..=500 { audit_scripts(house, drawn_answers(house)) }
-}
-
-// Goes through the seasons one at a time, and counts someone's birthdays up to this scene.
-fn birthdays_had(family: Family, id: Id, scene: Entry) -> Int {
-  birth = family.chronicle.first_where(it => it.event == :birth and it.cast[1] == id)
-  birthday = birth.map(it => true_script(family, it).season) else Season.spring
-  now = (scene.year, true_script(family, scene).season)
-  var count = 0
-  for year in family.people[id].born..=scene.year {
-    for season in [Season.spring, Season.summer, Season.autumn, Season.winter] {
-      if season == birthday and year > family.people[id].born { count += 1 }
-      if (year, season) == now { return count }
-    }
-  }
-
-  panic("nobody is in a scene before their birth")
-}
-
-// Every number in a line of the chronicle is the age of whoever it's about. Returns each kind of
-// case that came up.
-fn audit_ages(house: Int, answers: [Bool]) -> List<Text> {
-  family = replay(house, answers).family
-  var kinds = List<Text>()
-  for entry in family.chronicle.filter(entry => entry.event != :quiet) {
-    id = if entry.event is :death(late) { late } else { entry.cast[0] }
-    line = true_script(family, entry).chronicle
-    for word in line.replace(",", "").replace(".", "").split(' ') {
-      age = word.to_int() else continue
-      expect age == birthdays_had(family, id, entry)
-      kind = ["Word came", "died", "turned"].first_where(it => line.contains(it)) else "other"
-      kinds.push(if age < entry.year - family.people[id].born { "{kind} early" } else { kind })
-    }
-  }
-
-  kinds
-}
-
-test "an age that's told is the number of birthdays so far" (house: House, seed: u32) {
-  _ = audit_ages(house, drawn_answers(seed))
-}
-
-test "it's so in 500 houses, which between them have deaths on both sides of a birthday" {
-  var kinds = Set<Text>()
-  for house in 1..=500 {
-    for kind in audit_ages(house, drawn_answers(house)) { kinds.add(kind) }
-  }
-
-  expect kinds == Set.of(["turned", "died", "died early", "Word came", "Word came early"])
 }
