@@ -142,3 +142,17 @@ test "a moss that never woke has a very short memoir" {
   ]
   expect tab.count(css(".unseen")) == 12
 }
+
+test "the memoir names a keepsake's year, and tells the length of each sleep with a thought" {
+  tab = open_ending(7, [1947, 1952, 1956, 1962, 1973, 1975])
+  expect tab.name_of(css(".waking:nth-child(3) canvas")) == "The kitchen in 1947"
+  expect tab.texts(css(".slept .memoir p")) == [
+    "I slept for 1 year. I don't suppose that I missed much.",
+    "I slept for 4 years. They will have waited for me.",
+    "I slept for 3 years. Nothing happened, as far as I know.",
+    "I slept for 5 years. There was some dust.",
+    "I slept for 10 years. I assume that they slept too.",
+    "I slept for 1 year. I don't suppose that I missed much.",
+    "I slept for 50 years. They will have waited for me.",
+  ]
+}

@@ -77,3 +77,32 @@ test "a mark follows its face when the moss renames it, and a second thought has
   tab.click(know_better(tab, "Sorrel"))
   expect tab.texts(css(".old-faces button")).last() == "Sorrel 1997"
 }
+
+test "a new face is set beside its lookalike with ≠, and a known one beside its old face with =" {
+  tab = open_musing(7, [1946, 1975])
+  (first, last) = (".musings li:first-child", ".musings li:last-child")
+  expect tab.texts(css("{first} :is(h3, p)"))
+    == ["Teasel new", "Very like Wren. But they're side by side, so there must be two."]
+  expect tab.texts(css("{first} .pair :is(figcaption, span)")) == ["1975", "≠", "1975"]
+  expect tab.texts(css("{last} h3")) == ["Wren again"]
+  expect tab.texts(css("{last} .pair :is(figcaption, span)")) == ["1975", "=", "1946"]
+}
+
+// What a screen reader says of one portrait in "Everyone I know".
+fn portrait_read_out(tab: BrowserTab, name: Str, year: Int) -> Text {
+  row = tab.texts(css(".acquaintances h3")).find(name) else panic("nobody is called {name}")
+  figures = ".acquaintances li:nth-child({row + 1}) figure"
+  nth = tab.texts(css("{figures} figcaption")).find("{year}") else panic("not seen in {year}")
+  tab.name_of(css("{figures}:nth-child({nth + 1}) canvas"))
+}
+
+test "a screen reader is told the age and features of everyone whom the moss knows" {
+  tab = open_musing(7, [1947, 1952, 2004])
+  expect portrait_read_out(tab, "Spore", 1947) == "A baby"
+  expect portrait_read_out(tab, "Sprout", 1952)
+    == "A girl with straight chestnut hair, blue eyes and a broad nose"
+  expect portrait_read_out(tab, "Wren", 2004)
+    == "A woman with curly gray hair, blue eyes and a broad nose"
+  expect portrait_read_out(tab, "Barley", 2004)
+    == "A woman with straight flaxen hair, blue eyes, a broad nose and freckles"
+}

@@ -43,3 +43,27 @@ test "each line has its speaker's face beside it" {
   harold = "A man with curly chestnut hair, brown eyes and a broad nose"
   expect faces == [harold, "A woman with curly chestnut hair, blue eyes and a broad nose", harold]
 }
+
+test "an omen is headed by its season and its kind of splash" {
+  set_time_limit(120s)
+  tab = settle_in()
+  for (season, year, heading) in [
+    ("Spring", 1947, "Warm water is coming"),
+    ("Summer", 1955, "Tea is coming"),
+    ("Autumn", 1956, "Tears are coming"),
+    ("Winter", 1985, "Snow is coming"),
+  ] {
+    sleep_until(tab, year)
+    expect when(tab) == "{season} {year}" and tab.texts(css("#panel h2")) == [heading]
+  }
+}
+
+test "only the first scene says that the moss can't follow the words" {
+  hint = "You can follow their words. To the moss, even their names are only weather."
+  tab = settle_in()
+  press(tab, "Wake")
+  expect tab.texts(css(".lines + p")) == [hint]
+  for label in ["Who were they?", "Curl up and sleep", "Wake"] { press(tab, label) }
+  expect when(tab) == "Spring 1947" and tab.is_visible("Awake, and green")
+  expect not tab.is_visible(hint)
+}

@@ -60,3 +60,43 @@ test "the picture is of the latest waking" {
     expect (red - green > 30) == is_face
   }
 }
+
+test "a screen reader is told what the big picture shows on each screen" {
+  tab = open_page()
+  picture = css("#picture")
+  expect tab.name_of(picture) == "A cushion of green moss on a windowsill."
+  begin_life(tab)
+  expect tab.name_of(picture) == "A drop of rain hangs over the dry, brown moss."
+  for label in ["Wake", "Who were they?"] {
+    press(tab, label)
+    expect tab.name_of(picture) == "The kitchen, seen from behind the green moss."
+  }
+
+  plant(tab, progress_in(7, [], :feeling))
+  expect tab.is_visible("Eighty years have passed")
+  expect tab.name_of(picture) == "A cushion of dry, brown moss on a windowsill."
+}
+
+// The colors at a grid of points over the whole picture.
+fn colors_all_over(tab: BrowserTab) -> List<(Int, Int, Int)> {
+  var colors = List<(Int, Int, Int)>()
+  for y in 20..600 by 40 {
+    for x in 20..960 by 40 { colors.push(color_at(tab, F64(x), F64(y))) }
+  }
+
+  colors
+}
+
+test "with reduced motion, a scene is in full view within two seconds, and then keeps still" {
+  set_time_limit(120s)
+  tab = settle_in()
+  tab.set_reduced_motion(true)
+  tab.click("Wake")
+  wait(2s)
+
+  // This is Edith's pale forehead, and then the moss.
+  expect color_at(tab, 377.0, 222.0).0 > 225 and greenness(tab, 190.0, 560.0) > 100
+  at_first = colors_all_over(tab)
+  wait(6s)
+  expect colors_all_over(tab) == at_first
+}
