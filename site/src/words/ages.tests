@@ -20,6 +20,12 @@ test "nobody loses her job at ninety, or has her homework marked at four" {
     == "Gemma looked at the moss through a glass, with help from Ruth, and reported a forest."
 }
 
+test "a child who turns six in the autumn is already at school that spring" {
+  expect unwatched_script(18, 2000).season == :autumn
+  expect unwatched_script(18, 2006).chronicle
+    == "Ada did a school project on moss, with help from Nina, and got a B."
+}
+
 test "an age at death goes by the seasons, even of a birth that had no splash" {
   (house, wakings, year, line) = each(
     (9, [1951, 2023][..], 2023, "Carol died, aged 71."),

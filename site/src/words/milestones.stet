@@ -55,12 +55,13 @@ pub fn wedding(bride: Role, groom: Role, nth: Int) -> Script {
   }
 }
 
-pub fn birth(mother: Role, baby: Role, nth: Int) -> Script {
+pub fn birth(mother: Role, baby: Role) -> Script {
   chronicle = "{mother.name} had a {baby.child()}, {baby.name}."
-  match nth % 4 {
-    0 => Script {
+  season = baby.birthday.season
+  match season {
+    :spring => Script {
       splash: :suds,
-      season: :spring,
+      season,
       mood: :glad,
       chronicle,
       omen: "Something very small and very loud is being lowered into the sink.",
@@ -71,9 +72,9 @@ pub fn birth(mother: Role, baby: Role, nth: Int) -> Script {
       ],
       memoir: "{mother.name} had budded. They dipped {baby.name} in water, and {baby.name} woke at once and went bright red. So it's the same for them.",
     }
-    1 => Script {
+    :winter => Script {
       splash: :milk,
-      season: :winter,
+      season,
       is_night: true,
       prop: :bottle,
       chronicle,
@@ -85,9 +86,9 @@ pub fn birth(mother: Role, baby: Role, nth: Int) -> Script {
       ],
       memoir: "{mother.name} stood in the dark, begging {baby.name} to go dormant. I could have shown them how.",
     }
-    2 => Script {
+    :autumn => Script {
       splash: :tears,
-      season: :autumn,
+      season,
       prop: :flowers,
       mood: :glad,
       chronicle,
@@ -99,9 +100,9 @@ pub fn birth(mother: Role, baby: Role, nth: Int) -> Script {
       ],
       memoir: "{mother.name} brought {baby.name} in, wrapped like a cutting. It rained indoors, from the tallest of them.",
     }
-    else => Script {
+    :summer => Script {
       splash: :rain,
-      season: :summer,
+      season,
       mood: :glad,
       chronicle,
       omen: "The window is open to a warm shower. Something new is breathing, very fast.",
@@ -115,9 +116,9 @@ pub fn birth(mother: Role, baby: Role, nth: Int) -> Script {
   }
 }
 
-pub fn death(mourner: Role, late: Role, birthday: Season, nth: Int) -> Script {
+pub fn death(mourner: Role, late: Role, nth: Int) -> Script {
   season = [Season.autumn, Season.winter, Season.spring][nth % 3]
-  chronicle = "{late.name} died, aged {late.age_by(season, birthday)}."
+  chronicle = "{late.name} died, aged {late.age_by(season)}."
   match season {
     :autumn => Script {
       splash: :tears,
@@ -165,7 +166,7 @@ pub fn death(mourner: Role, late: Role, birthday: Season, nth: Int) -> Script {
   }
 }
 
-pub fn distant_death(mourner: Role, late: Role, birthday: Season) -> Script {
+pub fn distant_death(mourner: Role, late: Role) -> Script {
   season = Season.summer
   Script {
     splash: :tears,
@@ -179,7 +180,7 @@ pub fn distant_death(mourner: Role, late: Role, birthday: Season) -> Script {
       say(0, "There. You're home now, at any rate."),
     ],
     memoir: "{late.name} had arrived, pressed flat, as flowers do in the post. {mourner.name} watered the table.",
-    chronicle: "Word came that {late.name} had died, aged {late.age_by(season, birthday)}.",
+    chronicle: "Word came that {late.name} had died, aged {late.age_by(season)}.",
   }
 }
 

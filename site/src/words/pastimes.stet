@@ -198,7 +198,7 @@ pub fn pastime(kind: Pastime, one: Role, other: Role) -> Script {
         say(0, "In here! No, nothing. Just a cold."),
       ],
       memoir: "{one.name} leaked a little, and then put on a different face for the others. Only I saw both.",
-      chronicle: if one.age <= 65 {
+      chronicle: if one.age_by(:winter) <= 65 {
         "{one.name} lost {one.their()} job, and told nobody until {one.they()} had found another."
       } else {
         "{one.name} was asked to leave the choir, and told everyone that it was {one.their()} own idea."
@@ -256,7 +256,8 @@ pub fn pastime(kind: Pastime, one: Role, other: Role) -> Script {
         say(1, "Do you think it knows who we are?"),
       ],
       memoir: "{other.name} studied me through a glass, while {one.name} looked on. I studied them back. I think we understood each other perfectly.",
-      chronicle: if other.age >= 6 {
+      // School goes by the age that a child turns that year.
+      chronicle: if other.birthday.turning >= 6 {
         "{other.name} did a school project on moss, with help from {one.name}, and got a B."
       } else {
         "{other.name} looked at the moss through a glass, with help from {one.name}, and reported a forest."
@@ -307,7 +308,7 @@ pub fn pastime(kind: Pastime, one: Role, other: Role) -> Script {
     }
     :birthday => Script {
       splash: :milk,
-      season: :spring,
+      season: one.birthday.season,
       is_night: true,
       prop: :cake,
       mood: :glad,
@@ -318,7 +319,7 @@ pub fn pastime(kind: Pastime, one: Role, other: Role) -> Script {
         say(0, "There. No, I'm not telling. It's only this again."),
       ],
       memoir: "{other.name} set fire to some food, and {one.name} put it out. Everyone was delighted.",
-      chronicle: "{one.name} turned {one.age}, and asked for no fuss.",
+      chronicle: "{one.name} turned {one.birthday.turning}, and asked for no fuss.",
     }
   }
 }

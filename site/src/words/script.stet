@@ -45,11 +45,15 @@ pub fn say(speaker: Int, text: Str) -> Line { Line { speaker, text } }
 pub fn deed(text: Str) -> Line { Line { speaker: none, text } }
 
 // A part in a script. The memoir fills it with the moss's name for someone, and the chronicle with
-// their real one. The age is the one that they turn this year.
-pub data Role { name: Text, sex: Sex, age: Int }
+// their real one.
+pub data Role { name: Text, sex: Sex, birthday: Birthday }
 
-pub fn Role.age_by(self, season: Season, birthday: Season) -> Int {
-  if Int(season) < Int(birthday) { @age - 1 } else { @age }
+// Someone's birthday in the year of the scene, which may still be to come, and the age that they
+// turn on it.
+pub data Birthday { season: Season, turning: Int }
+
+pub fn Role.age_by(self, season: Season) -> Int {
+  if Int(season) < Int(@birthday.season) { @birthday.turning - 1 } else { @birthday.turning }
 }
 
 pub fn Role.they(self) -> Str {

@@ -2,11 +2,11 @@
 import ../rules/event { Decision, Entry, Event }
 import ../rules/family { Family }
 import ../rules/life { sitters }
-import ../rules/person { Person }
+import ../rules/person { Id, Person }
 import ./dilemmas
 import ./milestones
 import ./pastimes
-import ./script { Role, Script, Season }
+import ./script { Birthday, Role, Script, Season }
 
 // The script with everyone's real name in it.
 pub fn true_script(family: Family, entry: Entry) -> Script {
@@ -18,7 +18,11 @@ pub fn script_naming(family: Family, entry: Entry, names: [Text]) -> Script {
   people = people_after(family, entry)
   var roles = List<Role>()
   for i, id in sitters(entry) {
-    roles.push(Role { name: names[i], sex: people[id].sex, age: people[id].age_in(entry.year) })
+    roles.push(Role {
+      name: names[i],
+      sex: people[id].sex,
+      birthday: birthday_in(entry.year, people, id),
+    })
   }
 
   // A script for one person never mentions its second role.
@@ -30,28 +34,29 @@ pub fn script_naming(family: Family, entry: Entry, names: [Text]) -> Script {
     :quiet => panic("a quiet year has no script")
     :arrival => milestones.arrival(one, other)
     :wedding => milestones.wedding(one, other, nth)
-    :birth => milestones.birth(one, other, nth)
+    :birth => milestones.birth(one, other)
     :death(id) if family.last_address(id) != :home =>
-      milestones.distant_death(one, roles[roles.size - 1], birthday_of(family, people[id]))
-    :death(id) => milestones.death(one, roles[roles.size - 1], birthday_of(family, people[id]), nth)
+      milestones.distant_death(one, roles[roles.size - 1])
+    :death(_) => milestones.death(one, roles[roles.size - 1], nth)
     :parting => milestones.parting(one, other)
     :quarrel => milestones.quarrel(one, other)
     :homecoming => milestones.homecoming(one, other)
     :visit(absence) => milestones.visit(one, other, absence)
     :last_day(is_sold) => milestones.last_day(one, is_sold)
     :crossroads(decision) => dilemmas.crossroads(decision, one, other, nth)
-    :everyday(:birthday) => Script {
-      ..pastimes.pastime(:birthday, one, other),
-      season: birthday_of(family, people[entry.cast[0]]),
-    }
     :everyday(kind) => pastimes.pastime(kind, one, other)
   }
 }
 
-// Someone who was born in the house has their birthday in the season of that scene.
-fn birthday_of(family: Family, person: Person) -> Season {
-  if person.mother is none { return :spring }
-  true_script(family, family.entry(person.born)).season
+// The house's children are born in each of these in turn, so that their births don't sound alike.
+const birth_seasons: List<Season> = [:spring, :winter, :autumn, :summer]
+
+// The founders, and those who married in, have their birthdays in spring.
+fn birthday_in(year: Int, people: [Person], id: Id) -> Birthday {
+  turning = people[id].age_in(year)
+  if people[id].mother is none { return Birthday { season: :spring, turning } }
+  earlier_births = people[..id].count(person => person.mother is not none)
+  Birthday { season: birth_seasons[earlier_births % birth_seasons.size], turning }
 }
 
 // What the chronicle would have said, if this is a decision that the moss swayed.
