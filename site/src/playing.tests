@@ -2,8 +2,9 @@
 import json
 import test_tabs { BrowserTab, TabStorageArea, css, open_blank_tab, wait }
 import ./rules/hunches { Hunches }
-import ./rules/progress { Progress, Saved }
+import ./rules/progress { Progress }
 import ./rules/samples { progress_in }
+import ./rules/save { Save }
 
 // A tab with no page yet. The picture is painted in every frame, and a test's wait runs them all,
 // so at the usual sixty a second a game would take minutes. The rate outlasts a reload or a visit.
@@ -90,13 +91,13 @@ const save_key = "moss"
 pub fn plant_text(tab: BrowserTab, text: Str) { tab.store(save_area, save_key, text) }
 
 pub fn plant(tab: BrowserTab, progress: Progress) {
-  plant_text(tab, json.encode(Saved { progress }))
+  plant_text(tab, json.encode(Save { progress }))
 }
 
 pub fn saved_text(tab: BrowserTab) -> Text? { tab.stored(save_area, save_key) }
 
 pub fn saved_progress(tab: BrowserTab) -> Progress? {
-  json.decode<Saved>(try saved_text(tab)).progress
+  json.decode<Save>(try saved_text(tab)).progress
 }
 
 // Opens "Who were they?" at the last of these wakings.

@@ -6,7 +6,9 @@ import ./rules/hunches { Face, Hunch, Hunches, possible }
 import ./rules/life { Life, replay }
 import ./rules/link { Invitation, invitation_in, without_invitation }
 import ./rules/memory { Memory }
-import ./rules/progress { House, Move, Progress, Saved, Screen, screen_for }
+import ./rules/progress { House, Move, Progress, Screen, screen_for }
+import ./rules/save { Save }
+import ./rules/takeover { has_taken_over, take_over }
 
 // This is long enough that a double click can't answer two screens.
 const shortest_pause = 700ms
@@ -15,12 +17,12 @@ const longest_drift = 4s
 
 // Each answer is saved as it's given, so reloading the page doesn't turn back time. Nor does
 // killing the browser, since :unsent is the one area that outlasts that.
-live saved = storage.slot("moss", Saved {}, area: :unsent, on.outside_change: stop_drifting())
+live saved = storage.slot("moss", Save {}, area: :unsent, on.outside_change: stop_drifting())
 
 // Older versions of the game saved here.
-live older_save = storage.slot("moss", Saved {}, shows_notice: false)
+live older_save = storage.slot("moss", Save {}, shows_notice: false)
 
-pub live save: Saved = @saved.value
+pub live save: Save = @saved.value
 pub live invitation: Invitation? = invitation_in(router.url)
 
 // A link opens the title screen, and any saved life waits behind it.
@@ -66,13 +68,13 @@ task watch_older_save {
 pub fn take_over_older_life() {
   older = copy @older_save.value
   if older.progress is none { return }
-  @saved.change(it => it.take_over(older))
+  @saved.change(it => take_over(edit it, older))
   if not @saved.has_failed { erase_older_copy() }
 }
 
 fn erase_older_copy() {
   older = copy @older_save.value
-  if @save.has_taken_over(older) { @older_save.change(it => it.leave(older)) }
+  if has_taken_over(@save, older) { @older_save.change(it => it.leave(older)) }
 }
 
 // If another tab has just begun a life, that one is kept, and so is the invitation.
@@ -91,7 +93,7 @@ pub fn drop_invitation() {
   router.replace(Href.on_this_site(address) else panic("the page's own address is on this site"))
 }
 
-pub fn leave_the_house(meant: Saved) {
+pub fn leave_the_house(meant: Save) {
   stop_drifting()
   @saved.change(it => it.leave(meant))
 
@@ -103,17 +105,13 @@ pub fn leave_the_house(meant: Saved) {
 pub fn make(move: Move) -> Bool {
   if not @is_ready { return false }
   (seen, before, from) = (@progress, @screen, @year)
-  @saved.change(it => {
-    // If another tab has just moved on, this move was meant for a screen that has gone.
-    if it.progress == seen and edit it.progress is some(progress) { progress.make(move, before) }
-  })
-
+  @saved.change(it => it.make(seen, move, before))
   if @screen == before { return false }
   pause(from)
   true
 }
 
-pub fn set_hunch(seen: Saved, face: Face, hunch: Hunch?) {
+pub fn set_hunch(seen: Save, face: Face, hunch: Hunch?) {
   @saved.change(it => it.set_hunch(seen, face, hunch))
 }
 

@@ -1,4 +1,5 @@
-// Where the player has got to. The whole life can be worked out again from this.
+// How a life is played: its screens, the moves between them, and the hunches. The whole life can be
+// worked out again from a Progress.
 import json { Json }
 import ./event { Entry }
 import ./hunches { Face, Hunch, Hunches, is_offered, is_seen_in, is_taken }
@@ -15,16 +16,6 @@ pub data Progress {
   hunches: Hunches = Map(),
 }
 
-pub data Saved {
-  progress: Progress? = none,
-  // This tells a life from an earlier one in the same house, with the same answers.
-  lives_begun: Int = 0,
-  // Older versions of the game saved elsewhere. This was their count when a life was last taken
-  // over.
-  taken_over: Int? = none,
-}
-
-Saved is Json
 Progress is Json
 Step is Json
 
@@ -141,101 +132,6 @@ pub fn Progress.set_hunch(edit self, face: Face, hunch: Hunch?) {
   }
 }
 
-// Whether this is the same screen of the same life, whatever hunches have been made on it since.
-pub fn Saved.is_still_at(self, seen: Saved) -> Bool {
-  claim result
-    == (@progress is some(it)
-      and seen.progress is some(was)
-      and @lives_begun == seen.lives_begun
-      and it == Progress { ..was, hunches: it.hunches })
-
-  (some(now), some(then)) = (@progress, seen.progress) else return false
-  @lives_begun == seen.lives_begun
-    and now.house == then.house
-    and now.answers == then.answers
-    and now.step == then.step
-}
-
-// If another tab has moved on, or begun another life, the hunch was meant for a scene that has
-// gone.
-pub fn Saved.set_hunch(edit self, seen: Saved, face: Face, hunch: Hunch?) {
-  claim @lives_begun == old @lives_begun and @taken_over == old @taken_over
-  claim if old @progress is some(before) and (old self).is_still_at(seen) {
-    @progress is some(after)
-      and identical(after, with_hunch(before, face, hunch))
-      and identical(after, Progress { ..before, hunches: after.hunches })
-  } else {
-    identical(self, old self)
-  }
-
-  if @is_still_at(seen) and edit @progress is some(progress) { progress.set_hunch(face, hunch) }
-}
-
-// Another tab may have changed the save since the player last saw it. So beginning and leaving
-// never throw away a life but the one that the player meant to leave.
-pub fn Saved.begin(edit self, house: House) -> Bool {
-  claim result == (old @progress is none)
-  claim @progress == (old @progress else Progress { house })
-  claim @lives_begun == old @lives_begun + if old @progress is none { 1 } else { 0 }
-  claim @taken_over == old @taken_over
-
-  if @progress is not none { return false }
-  @progress = Progress { house }
-  @lives_begun += 1
-  true
-}
-
-pub fn Saved.leave(edit self, meant: Saved) {
-  spec is_that_life = old @progress is some(now)
-    and meant.progress is some(then)
-    and old @lives_begun == meant.lives_begun
-    and now.house == then.house
-    and now.answers.size >= then.answers.size
-    and now.answers[..then.answers.size] == then.answers
-  claim if is_that_life { @progress is none } else { @progress == old @progress }
-  claim @lives_begun == old @lives_begun and @taken_over == old @taken_over
-
-  if @lives_begun != meant.lives_begun { return }
-  (some(current), some(seen)) = (@progress, meant.progress) else return
-  if current.house == seen.house and current.answers.starts_with(seen.answers) { @progress = none }
-}
-
-// A killed browser can put an older version's save back as it was, at this life or an earlier one.
-pub fn Saved.has_taken_over(self, older: Saved) -> Bool {
-  claim result == (@taken_over is some(count) and older.lives_begun <= count)
-
-  older.lives_begun <= (@taken_over else return false)
-}
-
-// Carries on the life that an older version of the game saved, unless there's one here already.
-pub fn Saved.take_over(edit self, older: Saved) {
-  spec is_due =
-    old @progress is none and older.progress is not none and not (old self).has_taken_over(older)
-  claim if is_due {
-    identical(@progress, older.progress)
-      and @has_taken_over(older)
-      and @lives_begun == old @lives_begun + 1
-  } else {
-    identical(self, old self)
-  }
-
-  // A life is never taken over twice, so one that was left can't return.
-  claim every other: Saved {
-    @has_taken_over(other) or not (old self).has_taken_over(other)
-  }
-
-  // And no life counts as taken over unless it, or a later one, really was.
-  claim every other: Saved {
-    other.lives_begun <= older.lives_begun
-      or @has_taken_over(other) == (old self).has_taken_over(other)
-  }
-
-  if @progress is not none or older.progress is none or @has_taken_over(older) { return }
-  @progress = older.progress
-  @lives_begun += 1
-  @taken_over = older.lives_begun
-}
-
 // Once the player has gone on from a waking, its hunches are fixed for the rest of that life. Going
 // on leaves its faces behind, and after that no move or hunch brings one back, or changes its
 // hunch.
@@ -303,7 +199,7 @@ fn after_move(progress: Progress, move: Move) -> Progress {
   after
 }
 
-fn with_hunch(progress: Progress, face: Face, hunch: Hunch?) -> Progress {
+pub fn with_hunch(progress: Progress, face: Face, hunch: Hunch?) -> Progress {
   var after = copy progress
   after.set_hunch(face, hunch)
   after

@@ -2,7 +2,7 @@
 import icons { Icon }
 import widgets/dialog
 import ../rules/hunches { Face, Hunch, faces_before, is_offered, is_taken }
-import ../rules/progress { Saved }
+import ../rules/save { Save }
 import ../session
 import ../words/nicknames { nickname }
 import ./portrait { Portrait }
@@ -11,7 +11,7 @@ import ./portrait { Portrait }
 // that tells a screen reader whose button this is.
 pub view SecondOpinion(face: Face) {
   // While the question is open, this is the save that it was asked about.
-  var asked_in: Saved? = none
+  var asked_in: Save? = none
 
   memory = session.life.memory
 
