@@ -3,6 +3,9 @@ import icons { Icon }
 import site
 import widgets/dialog
 import widgets/tooltips
+import ./keeping
+import ./older_save
+import ./pauses
 import ./rules/progress { House }
 import ./rules/verdict
 import ./session
@@ -31,7 +34,7 @@ claim never uses Storage.set except [
   session.make,
   session.set_hunch,
   session.leave_the_house,
-  session.take_over_older_life,
+  older_save.take_over_its_life,
   sound.toggle,
 ]
 
@@ -52,7 +55,7 @@ fn agrees_to_leave(detail: Str) -> Bool {
 action ask_to_leave(warning: Text) {
   skip if running
 
-  asked_about = copy session.save
+  asked_about = copy keeping.save
   detail = "{warning} You'd begin again from 1946, here or in another house."
   if await agrees_to_leave(detail) { session.leave_the_house(asked_about) }
 }
@@ -61,7 +64,7 @@ action ask_to_leave(warning: Text) {
 action settle(house: House) {
   skip if running
 
-  asked_about = copy session.save
+  asked_about = copy keeping.save
   if asked_about.progress is some(saved) {
     lost = if saved.step == :reading { "memoir of" } else { "life in" }
     detail =
@@ -138,7 +141,7 @@ view Game() {
       <Timeline/>
     </div>
     <section id="panel" class="panel" tabindex="-1" aria-live="polite">
-      if session.is_drifting {
+      if pauses.is_drifting {
         <Asleep/>
       } else {
         match session.screen {

@@ -1,4 +1,5 @@
 // The words and buttons beside the picture, one view for each screen.
+import ../keeping
 import ../rules/event { Entry }
 import ../rules/family { last_year }
 import ../rules/link { Invitation }
@@ -43,7 +44,7 @@ pub view Title(invitation: Invitation?, on.settle: House) {
     </label>
     <button class="primary" disabled={@house is none}>"Settle on the sill"</button>
   </form>
-  if session.save.progress is some(saved) {
+  if keeping.save.progress is some(saved) {
     <button on.click={session.drop_invitation()}>"Go back to house {saved.house}"</button>
   }
   <p class="hint">"Each number from 1 to 9999 has its own family, so a friend can try yours."</p>

@@ -1,6 +1,7 @@
 // "Who was this?", where the player says who a face really was, and the hunch that comes of it.
 import icons { Icon }
 import widgets/dialog
+import ../keeping
 import ../rules/hunches { Face, Hunch, faces_before, is_offered, is_taken }
 import ../rules/save { Save }
 import ../session
@@ -31,12 +32,12 @@ pub view SecondOpinion(face: Face) {
       class="ask small"
       aria-haspopup="dialog"
       aria-describedby="face-{face}"
-      on.click={@asked_in = copy session.save}
+      on.click={@asked_in = copy keeping.save}
     >
       "I know better"
     </button>
   }
-  if @asked_in is some(seen) and session.save.is_still_at(seen) {
+  if @asked_in is some(seen) and keeping.save.is_still_at(seen) {
     <WhoWasThis
       face={face}
       on.close={@asked_in = none}

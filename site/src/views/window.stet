@@ -4,6 +4,7 @@ import ../paint/brush
 import ../paint/motion { Cue, Motion, Stage, at_rest }
 import ../paint/picture { paint_picture }
 import ../paint/tableau { Tableau, tableau_of }
+import ../pauses
 import ../session
 import ../words/nicknames { nickname }
 import ../words/script { Script, Season }
@@ -15,7 +16,7 @@ live script: Script? = match session.screen {
 }
 
 live cue: Cue = match (session.screen, @script) {
-  _ if session.is_drifting => :drifting
+  _ if pauses.is_drifting => :drifting
   (:omen(entry), some(script)) => :omen(script.splash, entry.cast.size)
   (:title, _) => :basking
   (:scene(_), _) => :awake
@@ -23,7 +24,7 @@ live cue: Cue = match (session.screen, @script) {
   else => :dozing
 }
 
-live season: Season = if session.is_drifting {
+live season: Season = if pauses.is_drifting {
   Season.all[session.year % 4]
 } else {
   @script?.season else :spring
