@@ -1,7 +1,7 @@
 // Hair is painted in two layers, one behind the shoulders and one over the forehead.
 import browser
 import math { pi }
-import ../rules/face { Curl, Hair, Look }
+import ../rules/look { Curl, Hair, Look }
 import ./brush { Pen, disc, line, mirrored, shape }
 import ./color { Color, darker, mix }
 

@@ -1,7 +1,7 @@
 // Paints a head from a Look, so that the player is shown every feature that the moss goes by.
 // The origin is between the eyes, and the face is about 80 units wide.
 import browser
-import ../rules/face { Eyes, Look, Nose }
+import ../rules/look { Eyes, Look, Nose }
 import ../words/script { Mood }
 import ./brush { Pen, disc, line, mirrored, oval, ring, shape }
 import ./color { Color, darker, mix }

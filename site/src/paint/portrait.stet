@@ -1,6 +1,6 @@
 // A head and shoulders, in a square of 120 units whose corner is the origin.
 import browser
-import ../rules/face { Look }
+import ../rules/look { Look }
 import ./brush { Pen, placed, shape, slab, wash }
 import ./color { Color, darker }
 import ./hair { paint_back_hair }

@@ -1,7 +1,7 @@
 // The kitchen behind the people. It's redecorated every twenty years, and keeps the marks of old
 // decisions: a piano or its shadow, a pear tree in the yard, and photographs on the wall.
 import browser
-import ../rules/face { Look }
+import ../rules/look { Look }
 import ./brush {
   Pen, disc, fraction, glow, height, line, oval, placed, scatter, shape, slab, wash, width,
 }

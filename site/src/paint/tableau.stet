@@ -1,9 +1,9 @@
 // Arranges a year's scene for painting: who stands where, in what clothes, and in what room.
 import ../rules/event { Entry }
-import ../rules/face { Look }
 import ../rules/family { Family }
 import ../rules/furnishings { Furnishings, furnishings_in }
 import ../rules/life { sitters }
+import ../rules/look { Look }
 import ../words/script { Script }
 import ../words/telling { true_script }
 import ./color { Color }

@@ -1,9 +1,9 @@
-import ./face
 import ./event { Decision, Mind }
 import ./furnishings { furnishings_in }
+import ./look { Sex }
 import ./samples { mother }
 
-fn someone(name: Str, sex: face.Sex, born: Int, mother_id: Id? = none) -> Person {
+fn someone(name: Str, sex: Sex, born: Int, mother_id: Id? = none) -> Person {
   Person { name, sex, born, features: mother.features, lifespan: 80, mother: mother_id }
 }
 

@@ -3,7 +3,8 @@
 import json { Json }
 import ./memory { Memory, Sighting }
 
-// Faces are numbered in the order that the moss saw them, so one keeps its number if it's renamed.
+// A face is the number of a sighting. They're numbered in the order that the moss saw them, so one
+// keeps its number if it's renamed.
 pub type Face = Int
 
 pub type Hunch = someone_new | same_as(Face)
@@ -34,11 +35,11 @@ pub fn faces_before(memory: Memory, year: Int) -> List<Face> {
 
 // Whether this is one of the answers to "Who was this?". In the first waking there are none.
 pub fn is_offered(memory: Memory, face: Face, hunch: Hunch) -> Bool {
-  spec faces = memory.sightings
+  spec seen = memory.sightings
   claim result
-    == (0 <= face < faces.size and match hunch {
-      :someone_new => any other in faces { other.year < faces[face].year }
-      :same_as(other) => 0 <= other < faces.size and faces[other].year < faces[face].year
+    == (0 <= face < seen.size and match hunch {
+      :someone_new => any other in seen { other.year < seen[face].year }
+      :same_as(other) => 0 <= other < seen.size and seen[other].year < seen[face].year
     })
 
   sighting = memory.sightings.get(face) else return false

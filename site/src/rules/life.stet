@@ -1,8 +1,8 @@
 // One playing of the game: the family, the moss, and the two things that the player can do.
 import ./event { Entry }
-import ./face { Look }
 import ./family { Family }
 import ./fate { next_entry }
+import ./look { Look }
 import ./memory { Memory }
 import ./person { Id }
 
@@ -28,7 +28,7 @@ pub type Life {
   claim every entry in @family.chronicle { entry.mind() != :swayed or @wakings.has(entry.year) }
   // Until someone is swayed, the family is just the one that would have lived there unwatched.
   claim is_swayed_or_unwatched(@house, @family)
-  // It remembers the face of everyone who was in the room when it woke.
+  // It remembers the look of everyone who was in the room when it woke.
   claim every entry in @family.chronicle {
     every id in entry.cast {
       if @wakings.has(entry.year) {
@@ -92,22 +92,22 @@ pub fn Life.wake(edit self) {
     none => identical(self, old self)
   }
 
-  // The memory is the old one, having observed just the faces of that year. So all that's proved of
+  // The memory is the old one, having observed just the looks of that year. So all that's proved of
   // `observe` holds of a waking.
   claim if (old self).approaching() is some(entry) {
     seen = @memory.sightings[(old @memory).sightings.size..].map(s => s.look)
-    are_the_faces(seen, @family, entry)
+    are_the_looks(seen, @family, entry)
       and identical(@memory, observed(old @memory, entry.year, seen))
   }
 
   entry = (@approaching() else return).with_green_moss()
   @family.record(entry)
   @wakings.push(entry.year)
-  faces = faces_at(@family, entry)
-  @memory.observe(entry.year, faces)
-  prove identical(@memory, observed(old @memory, entry.year, faces))
+  looks = looks_at(@family, entry)
+  @memory.observe(entry.year, looks)
+  prove identical(@memory, observed(old @memory, entry.year, looks))
   live_on(@house, edit @family, can_wake: @wakings.size < most_wakings)
-  prove @memory.sightings[(old @memory).sightings.size..].map(s => s.look) == faces
+  prove @memory.sightings[(old @memory).sightings.size..].map(s => s.look) == looks
 }
 
 pub fn Life.sleep(edit self) {
@@ -153,8 +153,8 @@ pub fn sitters(entry: Entry) -> List<Id> {
   if entry.event is :death(id) { entry.cast + [id] } else { entry.cast }
 }
 
-fn faces_at(family: Family, entry: Entry) -> List<Look> {
-  claim are_the_faces(result, family, entry)
+fn looks_at(family: Family, entry: Entry) -> List<Look> {
+  claim are_the_looks(result, family, entry)
 
   sitters(entry).map(id => family.people[id].look_in(entry.year))
 }
@@ -204,7 +204,7 @@ spec fn carries_on(before: Family, after: Family) -> Bool {
     and (every id, person in before.people { after.people[id] == person })
 }
 
-spec fn are_the_faces(looks: [Look], family: Family, entry: Entry) -> Bool {
+spec fn are_the_looks(looks: [Look], family: Family, entry: Entry) -> Bool {
   looks.size == sitters(entry).size and every i, id in sitters(entry) {
     0 <= id < family.people.size and looks[i] == family.people[id].look_in(entry.year)
   }
@@ -229,11 +229,11 @@ spec fn unwatched(house: Int, years: Int) -> Family? {
 // A claim can't call code that edits, so these call it on a copy. A recursive spec can't suppose
 // that code returns, so those that one calls give an optional, which to a proof is none if it
 // doesn't.
-fn observed(memory: Memory, year: Int, faces: [Look]) -> Memory {
+fn observed(memory: Memory, year: Int, looks: [Look]) -> Memory {
   proved require every sighting in memory.sightings { sighting.year < year }
 
   var after = copy memory
-  after.observe(year, faces)
+  after.observe(year, looks)
   after
 }
 

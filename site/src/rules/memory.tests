@@ -1,10 +1,10 @@
-import ./face { Features }
+import ./look { Age, Features }
 import ./samples { aged, daughter, mother, stranger }
 
-// Wakes once every ten years from 1950, and sees these faces.
+// Wakes once every ten years from 1950, and sees these looks.
 fn after(wakings: [List<Look>]) -> Memory {
   var memory = Memory()
-  for i, faces in wakings { memory.observe(1950 + 10 * i, faces) }
+  for i, looks in wakings { memory.observe(1950 + 10 * i, looks) }
   memory
 }
 
@@ -97,7 +97,7 @@ test "twins are two people, and an empty room changes nothing" {
   expect guesses(after([[mother, mother], [], [mother, mother, mother]])) == [0, 1, 0, 1, 2]
 }
 
-type Room = List<(Bool, face.Age)> where it.size <= 5
+type Room = List<(Bool, Age)> where it.size <= 5
 type Wakings = List<Room> where it.size <= 12
 
 test "every figure keeps exactly one first sighting" (wakings: Wakings) {

@@ -1,7 +1,7 @@
 // Makes up the people who join the family, by marriage or by birth.
 import random { Rng }
-import ./face { Curl, Eyes, Features, Hair, Nose, Sex, Skin }
 import ./family { Family }
+import ./look { Curl, Eyes, Features, Hair, Nose, Sex, Skin }
 import ./person { Id, Person }
 
 const surnames: List<Text> = [

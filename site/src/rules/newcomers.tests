@@ -1,5 +1,5 @@
 import ./event { Entry }
-import ./face { Look, resembles }
+import ./look { Look, resembles }
 
 fn founded(edit dice: Rng) -> Family {
   var family = Family()

@@ -1,5 +1,5 @@
 // The facts about someone that never change. Whatever does change is read from the chronicle.
-import ./face { Features, Look, Sex, age_at }
+import ./look { Features, Look, Sex, age_at }
 
 // People are numbered in the order that they joined the family.
 pub type Id = Int

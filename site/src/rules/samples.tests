@@ -1,8 +1,8 @@
-// These are the faces, the house, the answers and the lineages that several files' tests share.
+// These are the looks, the house, the answers and the lineages that several files' tests share.
 import random
-import ./face { Age, Features, Look }
 import ./family { Family }
 import ./life { Life, replay }
+import ./look { Age, Features, Look }
 import ./progress { House, Progress, Step }
 
 pub const mother = Look {
@@ -67,13 +67,13 @@ pub fn drawn_answers(seed: Int) -> List<Bool> {
   List.filled_by(most_splashes, _ => dice.chance(eagerness))
 }
 
-// Each person's birth, face and parents, with the parents read from the scene of the birth.
+// Each person's birth, features and parents, with the parents read from the scene of the birth.
 pub fn lineages(family: Family) -> List<Text> {
   var all = List<Text>()
   for entry in family.chronicle {
     for person in entry.newcomers {
       it = person.features
-      face =
+      features =
         "{it.skin} {it.hair.name} {it.curl.name} {it.eyes.name} {it.nose.name} {it.has_freckles}"
       parents = if entry.event == :birth {
         "{all[entry.cast[0]]}, {all[entry.cast[2]]}"
@@ -81,7 +81,7 @@ pub fn lineages(family: Family) -> List<Text> {
         ""
       }
 
-      all.push("{person.born} {person.sex.name} {face} ({parents})")
+      all.push("{person.born} {person.sex.name} {features} ({parents})")
     }
   }
 

@@ -50,7 +50,7 @@ test "however tabs take turns, a hunch changes only on the screen that it was as
     _ = save.begin(house)
     before = copy (save.progress else panic("a life was just begun"))
     life = replay(house, before.answers)
-    faces = life.memory.sightings
+    sightings = life.memory.sightings
     tabs.push((save, screens))
     (seen, nth_screen) = copy tabs[max(0, tabs.size - 1 - dice.below(3))]
     if dice.chance(0.02) {
@@ -61,14 +61,15 @@ test "however tabs take turns, a hunch changes only on the screen that it was as
       progress.make(if screen is :omen(_) { :wake } else { :go_on }, screen)
       if progress != before { screens += 1 }
     } else {
-      (face, other) = (faces.size - 1 - dice.below(4), dice.below(4))
+      (face, other) = (sightings.size - 1 - dice.below(4), dice.below(4))
       hunch: Hunch? = match dice.below(4) {
         0 => none
         1 => Hunch.someone_new
         else => Hunch.same_as(other)
       }
 
-      room = List.filled_by(faces.size, i => i).filter(i => faces[i].year == life.wakings.last())
+      room =
+        List.filled_by(sightings.size, i => i).filter(i => sightings[i].year == life.wakings.last())
       is_open = nth_screen == screens and before.step == :musing and life.wakings.size >= 2
       is_free = hunch is not some(:same_as(_))
         or (room.all(i => other < i) and room.all(i => i == face or before.hunches.get(i) != hunch))

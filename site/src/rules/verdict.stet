@@ -1,7 +1,7 @@
 // Compares what the moss believes with what was true. Only the ending uses this.
-import ./face { Features, Sex }
 import ./family { Family }
 import ./life { Life, sitters }
+import ./look { Features, Sex }
 import ./memory { Figure, Sighting }
 import ./person { Id, Person }
 

@@ -1,11 +1,11 @@
 // The moss's guesses, and everyone whom it believes that it knows.
-import ../rules/face { Features, Look }
 import ../rules/hunches { face_of }
+import ../rules/look { Features, Look }
 import ../session
 import ../words/musings { Conclusion, Musing, musings }
 import ../words/nicknames { nickname }
 import ./controls { MoveButton }
-import ./second_opinion { SecondOpinion }
+import ./hunch { HunchControls }
 import ./portrait { Portrait }
 
 pub view Musings() {
@@ -17,18 +17,18 @@ pub view Musings() {
   <footer><MoveButton move={:go_on} label="Curl up and sleep"/></footer>
 }
 
-table verdict(conclusion: Conclusion) -> Str {
+table label_for(conclusion: Conclusion) -> Str {
   :met        => "new"
   :recognized => "again"
   :corrected  => "I was wrong"
 }
 
 view Thought(musing: Musing) {
-  face = face_of(session.life.memory, musing.face)
+  face = face_of(session.life.memory, musing.sighting)
 
   <li class={musing.conclusion.name}>
     <div class="pair">
-      <Dated year={musing.face.year} look={musing.face.look}/>
+      <Dated year={musing.sighting.year} look={musing.sighting.look}/>
       if musing.likeness is some(likeness) {
         <span>
           if musing.conclusion == :met { "≠" } else { "=" }
@@ -37,9 +37,9 @@ view Thought(musing: Musing) {
       }
     </div>
     <div>
-      <h3 id="face-{face}">{musing.name} " " <small>{verdict(musing.conclusion)}</small></h3>
+      <h3 id="face-{face}">{musing.name} " " <small>{label_for(musing.conclusion)}</small></h3>
       <p>{musing.thought}</p>
-      if musing.conclusion != :corrected { <SecondOpinion face={face}/> }
+      if musing.conclusion != :corrected { <HunchControls face={face}/> }
     </div>
   </li>
 }

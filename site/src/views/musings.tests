@@ -42,14 +42,14 @@ test "a daughter is filed under her mother until they're seen together" {
 
 // The name and the year of each face that has a mark.
 fn marked(tab: BrowserTab) -> List<Text> {
-  var faces = List<Text>()
+  var labels = List<Text>()
   for i, name in tab.texts(css(".acquaintances h3")) {
     for year in tab.texts(css(".acquaintances li:nth-child({i + 1}) .mark + figcaption")) {
-      faces.push("{name} {year}")
+      labels.push("{name} {year}")
     }
   }
 
-  faces
+  labels
 }
 
 test "a face has a mark for as long as it has a hunch" {

@@ -39,9 +39,11 @@ test "the last splash says that it's the last" {
 test "each line has its speaker's face beside it" {
   tab = settle_in()
   press(tab, "Wake")
-  faces = [1, 2, 3].map(n => tab.attribute(css(".lines li:nth-child({n}) canvas"), "aria-label"))
+  portraits =
+    [1, 2, 3].map(n => tab.attribute(css(".lines li:nth-child({n}) canvas"), "aria-label"))
   harold = "A man with curly chestnut hair, brown eyes and a broad nose"
-  expect faces == [harold, "A woman with curly chestnut hair, blue eyes and a broad nose", harold]
+  expect portraits
+    == [harold, "A woman with curly chestnut hair, blue eyes and a broad nose", harold]
 }
 
 test "an omen is headed by its season and its kind of splash" {

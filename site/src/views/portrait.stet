@@ -1,10 +1,10 @@
 import browser
 import ../paint/portrait { paint_portrait }
-import ../rules/face { Look }
+import ../rules/look { Look }
 import ../words/musings { described }
 import ./canvas { keep_painted }
 
-// A portrait keeps the face that it was first given, so its key replaces it if the face changes.
+// A portrait keeps the look that it was first given, so its key replaces it if the look changes.
 pub view Portrait(look: Look) {
   <canvas
     key={look}

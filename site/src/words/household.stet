@@ -1,7 +1,7 @@
 // The ending's list of who was really who, by generation, with the moss's names for each of them.
-import ../rules/face { Look }
 import ../rules/family { Family, last_year }
 import ../rules/life { Life }
+import ../rules/look { Look }
 import ../rules/person { Id }
 import ../rules/verdict { Guess }
 import ./nicknames { nickname }

@@ -1,16 +1,16 @@
 // What the moss thinks as it dries out: who each face was, and whether it had been wrong before.
-import ../rules/face { Age, Look, resembles }
 import ../rules/life { Life }
+import ../rules/look { Age, Look, resembles }
 import ../rules/memory { Figure, Memory, Sighting }
 import ./nicknames { nickname }
 import ./prose { listed }
 
 pub type Conclusion = met | recognized | corrected
 
-// A thought about one face, beside the face that it's being compared with.
+// A thought about one sighting, beside the one that it's being compared with.
 pub data Musing {
   conclusion: Conclusion,
-  face: Sighting,
+  sighting: Sighting,
   likeness: Sighting?,
   name: Text,
   thought: Text,
@@ -27,22 +27,24 @@ pub fn musings(life: Life) -> List<Musing> {
     }
   }
 
-  memory.seen_in(year)
-      .map(face => if face.is_first { meeting(memory, face) } else { reunion(life, face) })
-    + all
+  memory.seen_in(year).map(sighting => if sighting.is_first {
+    meeting(memory, sighting)
+  } else {
+    reunion(life, sighting)
+  }) + all
 }
 
-fn meeting(memory: Memory, face: Sighting) -> Musing {
-  name = nickname(memory, face.figure)
-  lookalike = copy memory.seen_in(face.year)
-    .first_where(other => not other.is_first and resembles(other.look, face.look))
+fn meeting(memory: Memory, sighting: Sighting) -> Musing {
+  name = nickname(memory, sighting.figure)
+  lookalike = copy memory.seen_in(sighting.year)
+    .first_where(other => not other.is_first and resembles(other.look, sighting.look))
   thought = match lookalike {
     some(other) =>
       "Very like {nickname(memory, other.figure)}. But they're side by side, so there must be two."
-    none => first_impression(face.look)
+    none => first_impression(sighting.look)
   }
 
-  Musing { conclusion: :met, face, likeness: lookalike, name, thought }
+  Musing { conclusion: :met, sighting, likeness: lookalike, name, thought }
 }
 
 fn first_impression(look: Look) -> Text {
@@ -53,7 +55,7 @@ fn first_impression(look: Look) -> Text {
   }
 }
 
-// A face in words, for someone who can't see its portrait.
+// A look in words, for someone who can't see its portrait.
 pub fn described(look: Look) -> Text {
   who = match (look.age, look.sex) {
     (:baby, _) => return "A baby"
@@ -77,32 +79,33 @@ fn hair(look: Look) -> Text {
   "{look.features.curl.name} {color} hair"
 }
 
-fn reunion(life: Life, face: Sighting) -> Musing {
-  before = reminder(life.memory, face)
-  thought = match (is_photograph(life, before), is_photograph(life, face)) {
+fn reunion(life: Life, sighting: Sighting) -> Musing {
+  before = reminder(life.memory, sighting)
+  thought = match (is_photograph(life, before), is_photograph(life, sighting)) {
     (true, true) => "Behind glass in {before.year}, and behind glass still. Some dry spells are longer than others."
     (true, false) =>
       "In {before.year}, behind glass. Now up and about again! I knew it was only a dry spell."
-    (false, true) => "Gone flat, and very still. But I know the {shared(before.look, face.look)}."
-    (false, false) => what_has_changed(before, face)
+    (false, true) =>
+      "Gone flat, and very still. But I know the {shared(before.look, sighting.look)}."
+    (false, false) => what_has_changed(before, sighting)
   }
 
   Musing {
     conclusion: :recognized,
-    face,
+    sighting,
     likeness: before,
-    name: nickname(life.memory, face.figure),
+    name: nickname(life.memory, sighting.figure),
     thought,
   }
 }
 
-// The latest old face with this name that this one resembles. Very rarely, the only one is a face
-// that has just lost the name, since the moss guesses first and has its second thoughts afterward.
-fn reminder(memory: Memory, face: Sighting) -> Sighting {
-  alike = memory.sightings.filter(s => s.year < face.year and resembles(s.look, face.look))
-  alike.last_where(s => s.figure == face.figure)
+// The latest old sighting with this name that this one resembles. Very rarely, the only one has
+// just lost the name, since the moss guesses first and has its second thoughts afterward.
+fn reminder(memory: Memory, sighting: Sighting) -> Sighting {
+  alike = memory.sightings.filter(s => s.year < sighting.year and resembles(s.look, sighting.look))
+  alike.last_where(s => s.figure == sighting.figure)
     else alike.last_where(
-      s => s.corrections.any(it => (it.year, it.from) == (face.year, face.figure))
+      s => s.corrections.any(it => (it.year, it.from) == (sighting.year, sighting.figure))
     )
     else panic("a face is only known again by a resemblance")
 }
@@ -121,8 +124,8 @@ const boasts: List<Text> = [
 ]
 
 // The moss comes back green after years of being brown, so it sees nothing odd in people doing so.
-fn what_has_changed(then: Sighting, face: Sighting) -> Text {
-  (before, now, gap) = (then.look, face.look, face.year - then.year)
+fn what_has_changed(then: Sighting, sighting: Sighting) -> Text {
+  (before, now, gap) = (then.look, sighting.look, sighting.year - then.year)
   years = gap.with_noun("year", "years")
   match (before.age, now.age) {
     (:baby, _) if gap >= 2 => "{years} on, and no bigger. Some of us are slow growers."
@@ -136,7 +139,8 @@ fn what_has_changed(then: Sighting, face: Sighting) -> Text {
     (:grown, :old) => "Gone gray, and in need of a good soak. But I know the {shared(before, now)}."
     (:grown, :grown) if gap >= 20 =>
       "{years}, and hardly a day older. The same {shared(before, now)}."
-    else => "The same {shared(before, now)}. {boasts[(face.year + face.figure) % boasts.size]}"
+    else =>
+      "The same {shared(before, now)}. {boasts[(sighting.year + sighting.figure) % boasts.size]}"
   }
 }
 
@@ -151,13 +155,13 @@ fn shared(a: Look, b: Look) -> Text {
   if same.is_empty() { "general shape" } else { listed(same) }
 }
 
-fn second_thought(memory: Memory, face: Sighting, mistaken: Figure, year: Int) -> Musing {
-  name = nickname(memory, face.figure)
+fn second_thought(memory: Memory, sighting: Sighting, mistaken: Figure, year: Int) -> Musing {
+  name = nickname(memory, sighting.figure)
   Musing {
     conclusion: :corrected,
-    face,
-    likeness: memory.seen_in(year).first_where(s => s.figure == face.figure),
+    sighting,
+    likeness: memory.seen_in(year).first_where(s => s.figure == sighting.figure),
     name,
-    thought: "Now that I see them together, the one in {face.year} can't have been {nickname(memory, mistaken)}. It was {name}.",
+    thought: "Now that I see them together, the one in {sighting.year} can't have been {nickname(memory, mistaken)}. It was {name}.",
   }
 }

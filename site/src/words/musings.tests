@@ -56,11 +56,11 @@ test "a face is shown beside the one that it resembles, and not just the last wi
 
 test "a face may be shown beside one that the same waking then gives another name" {
   all = musings(played_in(3777, [1970, 1974, 1981, 1983, 1986, 1992, 1996]))
-  disowned = all.filter(it => it.conclusion == :corrected).map(it => it.face)
+  disowned = all.filter(it => it.conclusion == :corrected).map(it => it.sighting)
   expect all.any(
-    it => it.likeness is some(old_face)
-      and disowned.has(old_face)
-      and old_face.figure != it.face.figure
+    it => it.likeness is some(earlier)
+      and disowned.has(earlier)
+      and earlier.figure != it.sighting.figure
   )
 }
 
@@ -71,11 +71,11 @@ fn audit_likeness(musing: Musing, before: Memory, after: Memory) {
     return
   }
 
-  expect resembles(musing.face.look, likeness.look)
+  expect resembles(musing.sighting.look, likeness.look)
   if musing.conclusion != :recognized { return }
-  namesakes = before.seen_as(musing.face.figure) + after.seen_as(musing.face.figure)
-  expect likeness.year < musing.face.year
-  expect namesakes.any(it => (it.year, it.look) == (likeness.year, likeness.look))
+  same_figure = before.seen_as(musing.sighting.figure) + after.seen_as(musing.sighting.figure)
+  expect likeness.year < musing.sighting.year
+  expect same_figure.any(it => (it.year, it.look) == (likeness.year, likeness.look))
 }
 
 // A face is in a frame if it's that of whoever died that year.
@@ -87,7 +87,7 @@ fn is_framed(life: Life, sighting: Sighting) -> Bool {
 
 // A thought may be wrong about who someone is, but never about what's on show.
 fn audit_reunion(life: Life, musing: Musing, then: Sighting) {
-  (now, thought) = (musing.face, musing.thought)
+  (now, thought) = (musing.sighting, musing.thought)
   (was_framed, is_framed_now) = (is_framed(life, then), is_framed(life, now))
   for (words, is_so) in [
     ("up and about", was_framed and not is_framed_now),

@@ -1,5 +1,5 @@
 // The moss names each figure for how it first looked, and keeps the name whatever happens after.
-import ../rules/face { Age, Hair, Look, Sex }
+import ../rules/look { Age, Hair, Look, Sex }
 import ../rules/memory { Figure, Memory }
 
 table names_for(age: Age, sex: Sex, hair: Hair) -> Str {

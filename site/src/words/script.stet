@@ -1,6 +1,6 @@
 // A script is one event told four ways: as the moss feels it coming, as it's spoken in the room, as
 // the moss remembers it, and as the chronicle records it.
-import ../rules/face { Sex }
+import ../rules/look { Sex }
 
 pub type Splash = rain | tea | tears | suds | wine | milk | snow
 

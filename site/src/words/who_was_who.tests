@@ -8,7 +8,7 @@ import ./household { generations }
 import ./memoir { last_words, passages }
 import ./prose { listed }
 import ./telling { script_naming }
-import ./witness { Note, Testimony, whose_face, witnessed }
+import ./witness { Note, Testimony, whose_look, witnessed }
 
 // The mother and the father, from the scene of the birth.
 fn parents(family: Family, id: Id) -> List<Id> {
@@ -118,7 +118,7 @@ fn audit_who_was_who(it: Testimony) {
         if not names.has(note.called) { names.push(note.called) }
       }
 
-      expect member.name == person.name and whose_face(family, member.look) == member.id
+      expect member.name == person.name and whose_look(family, member.look) == member.id
       expect member.known_as == if names.is_empty() { none } else { some(listed(names)) }
       death = family.chronicle.first_where(entry => entry.event == :death(member.id))
       expect member.dates

@@ -1,8 +1,8 @@
 // The witness sits through a game and takes notes, which tests then hold the ending to. It knows
 // people by their looks, and never asks verdict.stet.
-import ../rules/face { Look }
 import ../rules/family { Family }
 import ../rules/life { Life }
+import ../rules/look { Look }
 import ../rules/person { Id }
 import ./nicknames { nickname }
 
@@ -18,7 +18,7 @@ pub data Testimony {
   christened_in: Map<Text, Int>,
 }
 
-pub fn whose_face(family: Family, look: Look) -> Id {
+pub fn whose_look(family: Family, look: Look) -> Id {
   matches = family.everyone()
     .filter(id => family.people[id].sex == look.sex and family.people[id].features == look.features)
   expect matches.size == 1
@@ -34,7 +34,7 @@ pub fn witnessed(house: Int, answers: [Bool]) -> Testimony {
     for i, sighting in life.memory.sightings {
       called = nickname(life.memory, sighting.figure)
       if i == notes.size {
-        who = whose_face(life.family, sighting.look)
+        who = whose_look(life.family, sighting.look)
         notes.push(Note { year, who, called })
         if not owners.has(called) {
           owners[called] = who

@@ -10,7 +10,7 @@ import ./portrait { Portrait }
 
 // This goes under the moss's thought about a face in the room. The thought's heading has the id
 // that tells a screen reader whose button this is.
-pub view SecondOpinion(face: Face) {
+pub view HunchControls(face: Face) {
   // While the question is open, this is the save that it was asked about.
   var asked_in: Save? = none
 

@@ -92,12 +92,12 @@ test "on a phone the face in question stays in view, and N waits until the quest
   tab.resize(390, 800)
   tab.click(know_better(tab, "Sloe"))
   wait(2s)
-  (last, face) = (css(".old-faces button:last-child"), css(".question canvas"))
+  (last, portrait) = (css(".old-faces button:last-child"), css(".question canvas"))
   expect tab.count(css(".old-faces button")) == 36 and not is_in_view(tab, last)
   tab.scroll_by(css(".answers"), 0.0, 5000.0)
   wait(2s)
-  expect is_in_view(tab, last) and is_in_view(tab, face) and is_in_view(tab, css(".who"))
-  expect not tab.bounding_box(face).overlaps(tab.bounding_box(css(".answers")))
+  expect is_in_view(tab, last) and is_in_view(tab, portrait) and is_in_view(tab, css(".who"))
+  expect not tab.bounding_box(portrait).overlaps(tab.bounding_box(css(".answers")))
   expect tab.texts(css(".question p")) == ["Sloe 2005"]
   expect tab.bounding_boxes(css(".who canvas")).all(box => box.width >= 72.0)
   expect not tab.overflows_horizontally(css("html, .who, .answers, .answers button"))
