@@ -69,26 +69,12 @@ pub fn difference(a: Look, b: Look) -> Int {
 
 // Whether these two have the same features, as far as shows. A shawl or gray hair may hide some.
 pub fn is_image_of(a: Look, b: Look) -> Bool {
-  claim if a.features == b.features { result }
   spec is_either_a_baby = a.age == :baby or b.age == :baby
   claim result
     == (a.features.skin == b.features.skin and (is_either_a_baby or plain_differences(a, b) == 0))
 
   if a.features.skin != b.features.skin { return false }
   a.age == :baby or b.age == :baby or unshared_features(a, b) == 0
-}
-
-// How many features a player could tell two portraits apart by. Gray hair hides its color.
-spec fn plain_differences(a: Look, b: Look) -> Int {
-  (first, second) = (a.features, b.features)
-  are_shared = [
-    first.hair == second.hair or a.age == :old or b.age == :old,
-    first.curl == second.curl,
-    first.eyes == second.eyes,
-    first.nose == second.nose,
-    first.has_freckles == second.has_freckles,
-  ]
-  are_shared.count(is_shared => not is_shared)
 }
 
 table age_gap(a: Age, b: Age) -> Int {
@@ -118,3 +104,18 @@ fn one_if(condition: Bool) -> Int {
 
 // It makes no difference which of two people the moss saw first.
 pub proof fn resemblance_is_mutual(a: Look, b: Look) { claim difference(a, b) == difference(b, a) }
+
+// The rest of this file is only for the claims.
+
+// How many features a player could tell two portraits apart by. Gray hair hides its color.
+spec fn plain_differences(a: Look, b: Look) -> Int {
+  (first, second) = (a.features, b.features)
+  are_shared = [
+    first.hair == second.hair or a.age == :old or b.age == :old,
+    first.curl == second.curl,
+    first.eyes == second.eyes,
+    first.nose == second.nose,
+    first.has_freckles == second.has_freckles,
+  ]
+  are_shared.count(is_shared => not is_shared)
+}
