@@ -1,6 +1,6 @@
 // The page as a whole. Each part of it has its own tests.
 import test_tabs { css }
-import ./playing { begin_life, open_page, plant, press, settle_in, wake_through }
+import ./playing { begin_life, muse_in, open_page, plant, press, settle_in, wake_through }
 import ./rules/progress { Progress }
 
 with test_tabs
@@ -38,4 +38,21 @@ test "no run of clicks, keys and reloads makes the page panic" {
   tab = settle_in()
   tab.run_random_steps(60)
   expect tab.is_visible("The Moss on the Sill")
+}
+
+test "the example in README.md plays as it's told there" {
+  set_time_limit(180s)
+  tab = settle_in()
+  muse_in(tab, 1946)
+  expect tab.texts(css(".tag")) == ["Wren", "Conker"]
+  press(tab, "Curl up and sleep")
+  muse_in(tab, 1969)
+  expect tab.has_text(css(".musings p"), "23 years, and hardly a day older.")
+  press(tab, "Curl up and sleep")
+  while tab.is_visible("Sleep on") { press(tab, "Sleep on") }
+  press(tab, "Read the memoir")
+  expect tab.has_text(
+    css(".waking .record", showing: "1969"),
+    "This “Wren” was Frances, mistaken for her mother, Edith.",
+  )
 }
